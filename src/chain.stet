@@ -1,0 +1,172 @@
+// One key's history, and the rules of timestamp order for reading and writing it.
+
+// A transaction's place in history. Transactions start at 1, and 0 stands for the time before them.
+pub type Number = Int where it >= 0
+
+pub data Version {
+  writer: Number,
+  value: Text?,  // none if the key has no value from here on
+  is_committed: Bool,
+  highest_reader: Number = 0,  // 0 if nobody has read it
+}
+
+// What a transaction was told when it read a version that wasn't its own.
+pub data PastRead { reader: Number, writer: Number, value: Text? }
+
+// The first version is always number 0's, and holds nothing. A read that finds nothing marks it, so
+// such a read needs no rule of its own.
+pub type Chain {
+  pub readonly versions: List<Version>,
+  pub readonly past_reads: ProofOnly<List<PastRead>> = proof_only([]),
+}
+  claim @versions.size > 0 and @versions[0].writer == 0 and @versions[0].is_committed
+  claim is_in_order(@versions)
+
+  // Every read ever answered still has the answer that running in number order would give.
+  claim every past in @past_reads { saw_committed(@versions, past) }
+  claim every past in @past_reads { missed_no_write(@versions, past) }
+
+spec fn is_in_order(versions: [Version]) -> Bool {
+  every j in 0..versions.size {
+    every i in 0..j { versions[i].writer < versions[j].writer }
+  }
+}
+
+spec fn saw_committed(versions: [Version], past: PastRead) -> Bool {
+  past.writer < past.reader and any version in versions {
+    version.writer == past.writer
+      and version.value == past.value
+      and version.is_committed
+      and version.highest_reader >= past.reader
+  }
+}
+
+spec fn missed_no_write(versions: [Version], past: PastRead) -> Bool {
+  every version in versions {
+    version.writer <= past.writer or version.writer >= past.reader
+  }
+}
+
+pub type ReadOutcome = found(writer: Number, value: Text?) | must_wait(writer: Number)
+
+// The version that a write would have followed, and the later transaction that has read it.
+pub data Conflict { writer: Number, reader: Number }
+
+pub fn Chain.new() -> Chain {
+  Chain { versions: [Version { writer: 0, value: none, is_committed: true }] }
+}
+
+fn Chain.position_for(self, number: Number) -> Int {
+  claim 0 <= result < @versions.size
+  claim every i, version in @versions { (version.writer <= number) == (i <= result) }
+
+  @versions.partition_point(version => version.writer <= number) - 1
+}
+
+// Returns the version that `number` would read, or that its write would follow or replace.
+pub fn Chain.latest_for(self, number: Number) -> read Version { @versions[@position_for(number)] }
+
+pub fn Chain.read(edit self, reader: Number) -> ReadOutcome {
+  spec latest = old @latest_for(reader)
+  claim (result is :found(_, _)) == (latest.is_committed or latest.writer == reader)
+  claim if result is :must_wait(writer) {
+    writer == latest.writer and writer < reader and identical(self, old self)
+  }
+
+  claim if result is :found(writer, value) {
+    writer == latest.writer
+      and value == latest.value
+      and (writer == reader or @past_reads.has(PastRead { reader, writer, value }))
+  }
+
+  claim every past in old @past_reads { @past_reads.has(past) }
+
+  // All that changes is that the version remembers its highest reader.
+  claim @versions.size == (old @versions).size
+  claim every i, was in old @versions {
+    @versions[i]
+      == if result is :found(writer, _) and writer == was.writer {
+        Version { ..was, highest_reader: max(was.highest_reader, reader) }
+      } else {
+        was
+      }
+  }
+
+  at = @position_for(reader)
+  Version { writer, value, is_committed, highest_reader } = copy @versions[at]
+  if not is_committed and writer != reader { return :must_wait(writer) }
+
+  @versions[at].highest_reader = max(highest_reader, reader)
+  if writer != reader {
+    @past_reads = proof_only(@past_reads + [PastRead { reader, writer, value }])
+  }
+
+  :found(writer, value)
+}
+
+// Adds an unfinished version, or replaces the writer's own. If it's refused, it returns why.
+pub fn Chain.write(edit self, writer: Number, take value: Text?) -> Conflict? {
+  require not @has_committed(writer)
+  spec latest = old @latest_for(writer)
+  claim (result is not none) == (latest.highest_reader > writer)
+  claim if result is not none { identical(self, old self) }
+  claim if result is none {
+    @has_unfinished(writer) and @latest_for(writer).value == old value
+  }
+
+  claim keeps_others(old self, self, writer)
+
+  at = @position_for(writer)
+  if @versions[at].highest_reader > writer {
+    return Conflict { writer: @versions[at].writer, reader: @versions[at].highest_reader }
+  }
+
+  if @versions[at].writer == writer {
+    @versions[at].value = value
+  } else {
+    @versions.insert(at + 1, Version { writer, value, is_committed: false })
+  }
+
+  none
+}
+
+pub fn Chain.commit(edit self, writer: Number) {
+  require @has_unfinished(writer)
+  claim @latest_for(writer) == Version { ..(old self).latest_for(writer), is_committed: true }
+  claim keeps_others(old self, self, writer)
+
+  @versions[@position_for(writer)].is_committed = true
+}
+
+pub fn Chain.abort(edit self, writer: Number) {
+  require @has_unfinished(writer)
+  claim every version in @versions { version.writer != writer }
+  claim keeps_others(old self, self, writer)
+
+  _ = @versions.remove(@position_for(writer))
+}
+
+pub fn Chain.has_unfinished(self, writer: Number) -> Bool {
+  claim result == any version in @versions { version.writer == writer and not version.is_committed }
+
+  version = @latest_for(writer)
+  version.writer == writer and not version.is_committed
+}
+
+pub fn Chain.has_committed(self, writer: Number) -> Bool {
+  claim result == any version in @versions { version.writer == writer and version.is_committed }
+
+  version = @latest_for(writer)
+  version.writer == writer and version.is_committed
+}
+
+// Whether a change left alone everything but the version that `writer` wrote.
+pub spec fn keeps_others(before: Chain, after: Chain, writer: Int) -> Bool {
+  after.past_reads == before.past_reads
+    and (every version in before.versions {
+      version.writer == writer or after.versions.has(version)
+    })
+    and (every version in after.versions {
+      version.writer == writer or before.versions.has(version)
+    })
+}

@@ -106,7 +106,7 @@ pub fn Chain.read(edit self, reader: Number) -> ReadOutcome {
 
 // Adds an unfinished version, or replaces the writer's own. If it's refused, it returns why.
 pub fn Chain.write(edit self, writer: Number, take value: Text?) -> Conflict? {
-  require not @has_committed(writer)
+  proved require not @has_committed(writer)
   spec latest = old @latest_for(writer)
   claim (result is not none) == (latest.highest_reader > writer)
   claim if result is not none { identical(self, old self) }
@@ -131,7 +131,7 @@ pub fn Chain.write(edit self, writer: Number, take value: Text?) -> Conflict? {
 }
 
 pub fn Chain.commit(edit self, writer: Number) {
-  require @has_unfinished(writer)
+  proved require @has_unfinished(writer)
   claim @latest_for(writer) == Version { ..(old self).latest_for(writer), is_committed: true }
   claim keeps_others(old self, self, writer)
 
@@ -139,7 +139,7 @@ pub fn Chain.commit(edit self, writer: Number) {
 }
 
 pub fn Chain.abort(edit self, writer: Number) {
-  require @has_unfinished(writer)
+  proved require @has_unfinished(writer)
   claim every version in @versions { version.writer != writer }
   claim keeps_others(old self, self, writer)
 

@@ -1,0 +1,143 @@
+// The transactions and the chains of all keys, in memory.
+import ./chain { Chain, Conflict, Number, PastRead, ReadOutcome, keeps_others }
+
+pub type Store {
+  pub readonly last_number: Number = 0,
+  pub readonly chains: Map<Text, Chain> = Map(),
+  pub readonly open: Map<Number, Set<Text>> = Map(),  // each open transaction's written keys
+}
+  claim every number, _ in @open { 0 < number <= @last_number }
+
+  // All or nothing: none of an open transaction's versions is committed, and every other one is.
+  claim every key, chain in @chains {
+    every version in chain.versions {
+      version.writer <= @last_number
+        and if @open.get(version.writer) is some(written) {
+          not version.is_committed and written.has(key)
+        } else {
+          version.is_committed
+        }
+    }
+  }
+
+  claim every number, written in @open {
+    every key in written {
+      @chains.get(key) is some(chain) and chain.has_unfinished(number)
+    }
+  }
+
+  // No committed version is ever changed or dropped, and no read is forgotten.
+  claim every method {
+    every key, was in old @chains { @chains.has(key) and keeps_history(was, @chains[key]) }
+  }
+
+spec fn keeps_history(before: Chain, after: Chain) -> Bool {
+  (every past in before.past_reads { after.past_reads.has(past) })
+    and every was in before.versions {
+      not was.is_committed or any version in after.versions {
+        version.writer == was.writer and version.value == was.value and version.is_committed
+      }
+    }
+}
+
+pub fn Store.new() -> Store { Store {} }
+
+pub fn Store.begin(edit self) -> Number {
+  claim result == old @last_number + 1 and @last_number == result
+
+  @last_number += 1
+  @open[@last_number] = Set()
+  @last_number
+}
+
+pub fn Store.read(edit self, reader: Number, key: Str) -> ReadOutcome {
+  require @open.has(reader)
+
+  // A reader only waits for an open transaction with a lower number, so waits can't form a cycle.
+  claim if result is :must_wait(writer) { writer < reader and @open.has(writer) }
+  claim if result is :found(writer, value) {
+    writer == reader or @chains[key].past_reads.has(PastRead { reader, writer, value })
+  }
+
+  @chains.get_or_insert_by(key, () => Chain.new()).read(reader)
+}
+
+// A value of none deletes the key. A write that's refused aborts its transaction.
+pub fn Store.write(edit self, writer: Number, key: Str, take value: Text?) -> Conflict? {
+  require @open.has(writer)
+  claim (result is not none)
+    == ((old @chains).get(key) is some(was) and was.latest_for(writer).highest_reader > writer)
+  claim @open.has(writer) == (result is none)
+  claim if result is none {
+    @chains[key].has_unfinished(writer) and @chains[key].latest_for(writer).value == old value
+  }
+
+  conflict = @chains.get_or_insert_by(key, () => Chain.new()).write(writer, value)
+  if conflict is none { _ = @open[writer].add(key) } else { @abort(writer) }
+  conflict
+}
+
+pub fn Store.commit(edit self, number: Number) {
+  require @open.has(number)
+  claim not @open.has(number)
+  claim every key in (old @open)[number] { @chains[key].has_committed(number) }
+
+  finish_writes(edit @chains, @open[number], number, :commit)
+  prove every other, written in @open {
+    every key in written {
+      other == number
+        or (old @chains)[key].has_unfinished(other) and @chains[key].has_unfinished(other)
+    }
+  }
+
+  _ = @open.swap_remove(number)
+}
+
+pub fn Store.abort(edit self, number: Number) {
+  require @open.has(number)
+  claim not @open.has(number)
+  claim every _, chain in @chains {
+    every version in chain.versions { version.writer != number }
+  }
+
+  finish_writes(edit @chains, @open[number], number, :abort)
+  _ = @open.swap_remove(number)
+}
+
+type Ending = commit | abort
+
+fn finish_writes(edit chains: Map<Text, Chain>, keys: Set<Text>, writer: Number, ending: Ending) {
+  proved require every key in keys { chains.has(key) and chains[key].has_unfinished(writer) }
+  claim every key: Text { chains.has(key) == (old chains).has(key) }
+  claim every key, was in old chains {
+    if keys.has(key) {
+      is_finished(was, chains[key], writer, ending)
+    } else {
+      identical(chains[key], was)
+    }
+  }
+
+  for key in keys {
+    invariant every other: Text { chains.has(other) == (old chains).has(other) }
+    invariant every other, was in old chains {
+      if keys.has(other) and not _rest.has(other) {
+        is_finished(was, chains[other], writer, ending)
+      } else {
+        identical(chains[other], was)
+      }
+    }
+
+    match ending {
+      :commit => chains[key].commit(writer)
+      :abort => chains[key].abort(writer)
+    }
+  }
+}
+
+spec fn is_finished(before: Chain, after: Chain, writer: Int, ending: Ending) -> Bool {
+  keeps_others(before, after, writer)
+    and (every version in after.versions {
+      version.writer != writer or (ending == :commit and version.is_committed)
+    })
+    and (ending == :abort or any version in after.versions { version.writer == writer })
+}

@@ -1,0 +1,66 @@
+// The lines of a script.
+
+pub type Action =
+  | begin
+  | read(key: Text)
+  | write(key: Text, value: Text?)  // A delete is a write of none.
+  | commit
+  | abort
+
+pub type Line =
+  | blank
+  | show(keys: List<Text>)  // With no keys, it shows them all.
+  | step(session: Text, action: Action)
+
+pub table Mistake | message: Str {
+  not_utf8        | "the line isn't UTF-8"
+  no_session      | "expected SESSION: ACTION, or show"
+  unknown_action  | "expected begin, read, write, delete, commit or abort"
+  no_key          | "expected a key"
+  no_value        | "expected a value after the key"
+  extra_words     | "there are too many words"
+}
+
+pub fn parse_line(bytes: [u8]) -> Line {
+  text = (bytes.utf8() else fail Mistake.not_utf8).trim()
+  if text.is_empty() or text.starts_with("#") { return :blank }
+
+  (first, rest) = cut_word(text)
+  if first == "show" { return :show(rest.words().map(key => "{key}")) }
+
+  (session, some(action)) = text.cut(':') else fail Mistake.no_session
+  if session.is_empty() or session.bytes.any(byte => byte.is_space()) { fail Mistake.no_session }
+  :step(session, parse_action(action.trim()))
+}
+
+fn parse_action(text: Str) -> Action {
+  (verb, operands) = cut_word(text)
+  match verb {
+    "begin" | "commit" | "abort" if not operands.is_empty() => fail Mistake.extra_words
+    "begin" => :begin
+    "commit" => :commit
+    "abort" => :abort
+    "read" => :read(only_key(operands))
+    "delete" => :write(only_key(operands), none)
+    "write" => {
+      (key, value) = cut_word(operands)
+      if key.is_empty() { fail Mistake.no_key }
+      if value.is_empty() { fail Mistake.no_value }
+      :write(key, value)
+    }
+    else => fail Mistake.unknown_action
+  }
+}
+
+fn only_key(operands: Str) -> Str {
+  (key, rest) = cut_word(operands)
+  if key.is_empty() { fail Mistake.no_key }
+  if not rest.is_empty() { fail Mistake.extra_words }
+  key
+}
+
+// Splits a trimmed text into its first word and the trimmed rest.
+fn cut_word(text: Str) -> (Str, Str) {
+  end = text.bytes.find_where(byte => byte.is_space()) else text.size
+  (text[..end], text[end..].trim())
+}

@@ -21,6 +21,9 @@ pub table Mistake | message: Str {
   extra_words     | "there are too many words"
 }
 
+// A line that stops the script.
+pub data BadLine { line_number: Int, message: Text }
+
 pub fn parse_line(bytes: [u8]) -> Line {
   text = (bytes.utf8() else fail Mistake.not_utf8).trim()
   if text.is_empty() or text.starts_with("#") { return :blank }

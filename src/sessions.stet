@@ -1,7 +1,7 @@
 // Runs the steps of named sessions on a store, and holds a session back while its read waits.
 import sorted { SortedMap }
 import ./chain { Conflict, Number }
-import ./script { Action }
+import ./script { Action, BadLine }
 import ./store { Store }
 
 pub data Event { session: Text, number: Number, outcome: Outcome }
@@ -19,8 +19,9 @@ pub type Outcome =
 
 pub data Step { line_number: Int, action: Action }
 
-// A step that makes no sense in its session's state.
-pub data Misstep { line_number: Int, session: Text, is_open: Bool }
+fn Step.out_of_place(self, message: Str) -> BadLine {
+  BadLine { line_number: @line_number, message }
+}
 
 type State = idle | open(Number) | refused(Number)
 
@@ -97,13 +98,13 @@ fn Sessions.perform(edit self, name: Str, step: Step) -> Event {
       if action is :commit | :abort { @by_name[name].state = :idle }
       Event { session: name, number, outcome: :skipped(action) }
     }
-    (:idle, _) => fail Misstep { line_number: step.line_number, session: name, is_open: false }
+    (:idle, _) => fail step.out_of_place("{name} has no open transaction")
   }
 }
 
 fn Sessions.perform_in(edit self, name: Str, number: Number, step: Step) -> Outcome {
   match step.action {
-    :begin => fail Misstep { line_number: step.line_number, session: name, is_open: true }
+    :begin => fail step.out_of_place("{name} already has an open transaction")
     :read(key) => match @store.read(number, key) {
       :found(writer, value) => :read(key, writer, value)
       :must_wait(writer) => {

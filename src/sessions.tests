@@ -49,8 +49,12 @@ test "the end of the script frees a reader, whose commit then runs" {
 }
 
 test "a step out of place names its own line, even if it ran later" {
-  expect events_of("a: read x") fails Misstep { line_number: 1, is_open: false, .. }
+  expect events_of("a: read x") fails BadLine {
+    line_number: 1,
+    message: "a has no open transaction",
+  }
+
   expect events_of(
     "a: begin; b: begin; a: write x 1; b: read x; b: begin; a: commit"
-  ) fails Misstep { line_number: 5, is_open: true, .. }
+  ) fails BadLine { line_number: 5, message: "b already has an open transaction" }
 }

@@ -1,10 +1,17 @@
 // The transactions and the chains of all keys, in memory.
+import bytes { Bytes }
 import ./chain { Chain, Conflict, Number, PastRead, ReadOutcome, keeps_others }
+
+// What has to be saved for the committed chains to be rebuilt. A write becomes one when it commits.
+pub type Change = wrote(key: Text, writer: Number, value: Text?) | read(key: Text, reader: Number)
+
+pub Change is Bytes { is_saved = true }
 
 pub type Store {
   pub readonly last_number: Number = 0,
   pub readonly chains: Map<Text, Chain> = Map(),
   pub readonly open: Map<Number, Set<Text>> = Map(),  // each open transaction's written keys
+  unsaved: List<Change> = [],
 }
   claim every number, _ in @open { 0 < number <= @last_number }
 
@@ -26,6 +33,8 @@ pub type Store {
     }
   }
 
+  claim every method { @last_number >= old @last_number }
+
   // No committed version is ever changed or dropped, and no read is forgotten.
   claim every method {
     every key, was in old @chains { @chains.has(key) and keeps_history(was, @chains[key]) }
@@ -40,7 +49,36 @@ spec fn keeps_history(before: Chain, after: Chain) -> Bool {
     }
 }
 
-pub fn Store.new() -> Store { Store {} }
+// The first transaction gets the number after `last_number`.
+pub fn Store.new(last_number: Number = 0) -> Store {
+  claim result.last_number == last_number
+
+  Store { last_number }
+}
+
+// Returns the changes since the last call, in the order that `restore` needs them.
+pub fn Store.take_unsaved(edit self) -> List<Change> { replace(edit @unsaved, []) }
+
+// Repeats a saved change, under the same rules as when it was made. Returns false if it breaks
+// them.
+pub fn Store.restore(edit self, take change: Change) -> Bool {
+  require @open.is_empty()
+
+  match take change {
+    :wrote(key, writer, value) => {
+      if writer > @last_number { return false }
+      edit chain = @chains.get_or_insert_by(key, () => Chain.new())
+      if chain.has_committed(writer) or chain.write(writer, value) is not none { return false }
+      chain.commit(writer)
+    }
+    :read(key, reader) => {
+      if reader > @last_number { return false }
+      _ = @chains.get_or_insert_by(key, () => Chain.new()).read(reader)
+    }
+  }
+
+  true
+}
 
 pub fn Store.begin(edit self) -> Number {
   claim result == old @last_number + 1 and @last_number == result
@@ -59,7 +97,10 @@ pub fn Store.read(edit self, reader: Number, key: Str) -> ReadOutcome {
     writer == reader or @chains[key].past_reads.has(PastRead { reader, writer, value })
   }
 
-  @chains.get_or_insert_by(key, () => Chain.new()).read(reader)
+  edit chain = @chains.get_or_insert_by(key, () => Chain.new())
+  version = chain.latest_for(reader)
+  if version.is_committed and version.highest_reader < reader { @unsaved.push(:read(key, reader)) }
+  chain.read(reader)
 }
 
 // A value of none deletes the key. A write that's refused aborts its transaction.
@@ -82,6 +123,7 @@ pub fn Store.commit(edit self, number: Number) {
   claim not @open.has(number)
   claim every key in (old @open)[number] { @chains[key].has_committed(number) }
 
+  @unsaved.append(@changes_of(number))
   finish_writes(edit @chains, @open[number], number, :commit)
   prove every other, written in @open {
     every key in written {
@@ -102,6 +144,19 @@ pub fn Store.abort(edit self, number: Number) {
 
   finish_writes(edit @chains, @open[number], number, :abort)
   _ = @open.swap_remove(number)
+}
+
+fn Store.changes_of(self, writer: Number) -> List<Change> {
+  var changes = List<Change>()
+  for key in @open[writer] {
+    version = @chains[key].latest_for(writer)
+    changes.push(:wrote(key, writer, version.value))
+
+    // Its read of its own version couldn't be saved before that version was.
+    if version.highest_reader == writer { changes.push(:read(key, writer)) }
+  }
+
+  changes
 }
 
 type Ending = commit | abort

@@ -28,3 +28,30 @@ test "a refusal takes the transaction's other writes with it" {
   expect not store.open.has(writer)
   expect store.read(reader, "x") == :found(0, none)
 }
+
+test "the saved changes rebuild the committed versions and their readers" {
+  var store = Store.new()
+  (slow, fast, reader) = (store.begin(), store.begin(), store.begin())
+  expect store.write(fast, "x", "fast") is none and store.read(fast, "x") is :found(_, _)
+  store.commit(fast)
+  expect store.read(reader, "y") == :found(0, none)
+  expect store.write(slow, "x", none) is none
+  store.commit(slow)
+  expect store.write(reader, "x", "unfinished") is none
+
+  var restored = Store.new(store.last_number)
+  for change in store.take_unsaved() { expect restored.restore(change) }
+  store.abort(reader)
+  for key in ["x", "y"] {
+    expect restored.chains[key].versions == store.chains[key].versions
+  }
+
+  expect restored.begin() == 4
+}
+
+test "a change that could never have been made isn't restored" {
+  var store = Store.new(3)
+  expect store.restore(:wrote("x", 1, "1")) and store.restore(:read("x", 3))
+  expect not store.restore(:wrote("x", each(0, 1, 2, 4), "again"))
+  expect not store.restore(:read("x", 4))
+}

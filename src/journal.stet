@@ -1,0 +1,110 @@
+// A store's two files.
+//
+// `journal` is every saved change, one after another. `head` says how much of the journal counts,
+// and is replaced atomically once that much has been synced. So whatever a crash leaves past that
+// point is ignored, and anything wrong before it is damage, even at the very end.
+import bytes { Bytes }
+import crc
+import io
+import ./chain { Number }
+import ./store { Change, Store }
+
+data Head { last_number: Number = 0, journal_size: Size = 0, journal_checksum: u32 = 0 }
+
+Head is Bytes { is_saved = true }
+
+pub table Problem | message: Str {
+  no_store        | "there's no store here"
+  in_use          | "another run is using this store"
+  missing_head    | "the store is damaged: its head is missing"
+  bad_head        | "the store is damaged: its head is corrupt"
+  short_journal   | "the store is damaged: its journal is missing or cut short"
+  bad_journal     | "the store is damaged: its journal is corrupt"
+}
+
+// A store's files, open for one run to add to.
+pub unique type Journal { folder: Path, head: Head, appender: io.Appender, _lock: io.Lock }
+
+// Restores the store in this folder, or makes an empty one there.
+pub fn open(folder: Path) -> (Journal, Store) {
+  io.make_folders(folder)
+  lock = io.lock("{folder}/", 0s) catch io.Error { reason: :busy, .. } { fail Problem.in_use }
+  head = read_head(folder) else Head {}
+  store = restore(folder, head)
+
+  // A new store needs its head before its journal. An old one's head may have been left unsynced by
+  // a kill, and has to last before anything is printed from it.
+  save_head(folder, head)
+  var appender = io.open_appender("{folder}/journal")
+  appender.cut_to(head.journal_size)
+  (Journal { folder, head, appender, _lock: lock }, store)
+}
+
+// Makes all of the changes durable, along with the last number given, or else none of them. After a
+// failure, the journal has to be opened again.
+pub fn Journal.save(edit self, changes: [Change], last_number: Number) {
+  claim before save_head(_, head) {
+    head.last_number == last_number and (changes.is_empty() or io.Appender.sync returned _)
+  }
+
+  claim if succeeds {
+    save_head returned _ or (changes.is_empty() and last_number == old @head.last_number)
+  }
+
+  if changes.is_empty() and last_number == @head.last_number { return }
+
+  var added = List<u8>()
+  for change in changes { bytes.encode_to(change, edit added) }
+  if not changes.is_empty() {
+    @appender.add(added)
+    @appender.sync()
+  }
+
+  head = Head {
+    last_number,
+    journal_size: @appender.size,
+    journal_checksum: crc.crc32c(@head.journal_checksum, added),
+  }
+
+  save_head(@folder, head)
+  @head = head
+}
+
+fn save_head(folder: Path, head: Head) {
+  body = bytes.encode(head)
+  io.save("{folder}/head", concat([crc.crc32c(0, body).le_bytes(), body]))
+}
+
+// Returns none if the folder has no store.
+fn read_head(folder: Path) -> Head? {
+  // The head is made first, so looking in this order is right even while a store is being made.
+  has_journal = io.exists("{folder}/journal")
+  saved = io.read("{folder}/head") catch io.Error { reason: :missing, .. } {
+    if has_journal { fail Problem.missing_head }
+    return none
+  }
+
+  checksum = saved.le32(0) else fail Problem.bad_head
+  if checksum != crc.crc32c(0, saved[4..]) { fail Problem.bad_head }
+  bytes.try_decode<Head>(saved[4..]) else fail Problem.bad_head
+}
+
+fn restore(folder: Path, head: Head) -> Store {
+  claim if succeeds { result.last_number >= head.last_number }
+
+  var store = Store.new(head.last_number), at = 0
+  if head.journal_size == 0 { return store }
+
+  file = io.open("{folder}/journal") catch io.Error { reason: :missing, .. } {
+    fail Problem.short_journal
+  }
+
+  saved = file.read_exact(0, head.journal_size) else fail Problem.short_journal
+  if crc.crc32c(0, saved) != head.journal_checksum { fail Problem.bad_journal }
+  while at < saved.size {
+    change = bytes.try_decode_at<Change>(saved, edit at) else fail Problem.bad_journal
+    if not store.restore(change) { fail Problem.bad_journal }
+  }
+
+  store
+}

@@ -1,0 +1,61 @@
+import system { FakeDisk }
+
+with Fs, Disk, FileInfo, FileControl = FakeDisk.new()
+
+// Opens the store, and commits one write to x. Returns its number.
+fn commit_one(value: Str) -> Number {
+  var (journal, store) = open("db")
+  number = store.begin()
+  expect store.write(number, "x", value) is none
+  store.commit(number)
+  journal.save(store.take_unsaved(), store.last_number)
+  number
+}
+
+fn saved_values() -> List<Text?> {
+  (_, store) = open("db")
+  store.chains["x"].versions.map(version => version.value)
+}
+
+test "each run goes on from the last" {
+  expect commit_one("a") == 1 and commit_one("b") == 2
+  expect saved_values() == [none, "a", "b"]
+}
+
+test "what a crash leaves past the head is dropped" (torn: List<u8>) {
+  _ = commit_one("a")
+  Fs.files["db/journal"].extend(torn)
+  _ = commit_one("b")
+  expect saved_values() == [none, "a", "b"]
+}
+
+test "a file that's changed or cut at any byte is reported, and left as it is" {
+  _ = commit_one("a")
+  _ = commit_one("b")
+  (name, when_cut, when_changed) = each(
+    ("db/head", Problem.bad_head, Problem.bad_head),
+    ("db/journal", Problem.short_journal, Problem.bad_journal),
+  )
+  whole = copy Fs.files[name]
+  for at in 0..whole.size {
+    var changed = copy whole
+    changed[at] ^= 1
+    for (damaged, expected) in [(changed, when_changed), (copy whole[..at], when_cut)] {
+      Fs.files[name] = damaged
+      expect open("db") fails Problem(problem) and problem == expected
+      expect Fs.files[name] == damaged
+    }
+  }
+}
+
+test "a lost file isn't taken for an empty store" {
+  _ = commit_one("a")
+  (name, expected) = each(("head", Problem.missing_head), ("journal", Problem.short_journal))
+  io.remove("db/{name}")
+  expect open("db") fails Problem(problem) and problem == expected
+}
+
+test "one run at a time" {
+  _first = open("db")
+  expect open("db") fails Problem.in_use
+}

@@ -40,6 +40,14 @@ pub fn open(folder: Path) -> (Journal, Store) {
   (Journal { folder, head, appender, _lock: lock }, store)
 }
 
+// Restores the store as of its latest save, changing nothing. It needs no lock, since a run only
+// writes past the part of the journal that counts.
+pub fn load(folder: Path) -> Store {
+  head = read_head(folder) else fail Problem.no_store
+  io.sync(folder)  // The head may be so new that a power cut could still take it back.
+  restore(folder, head)
+}
+
 // Makes all of the changes durable, along with the last number given, or else none of them. After a
 // failure, the journal has to be opened again.
 pub fn Journal.save(edit self, changes: [Change], last_number: Number) {

@@ -1,90 +1,44 @@
-// The tsorder command, which runs scripted sessions on a multiversion store.
+// The tsorder command: its arguments, messages and exit codes.
 import cli
 import io
 import system
+import ./journal
 import ./report
+import ./runner { InputFailed, OutputFailed }
 import ./script { BadLine }
-import ./sessions { Sessions, Step }
-import ./store { Store }
 
-// Runs transactions in timestamp order.
+// Runs transactions in timestamp order, on the store in a folder.
 type Command =
-  | run(script: cli.FileOrDash?)  // run a script, or standard input
+  | run(store: cli.File, script: cli.FileOrDash?)  // run a script, or standard input
+  | show(store: cli.File, keys: List<Text>)  // print the committed chains of these keys, or of all
 
 Command is cli.Cli
 
-// Each holds the message for the user.
-type Failure = bad_script(Text) | read_failed(Text) | write_failed(Text)
-
-// Output is held back until a batch of lines has run, unless it grows past this size.
-const max_held_bytes = 1 << 20
-
-type Run { sessions: Sessions, output: Text = "" }
-
-fn Run.take_line(edit self, line_number: Int, bytes: [u8]) {
-  line = script.parse_line(bytes) catch mistake {
-    fail BadLine { line_number, message: mistake.message }
+fn perform(command: Command) {
+  match command {
+    :run(store, file) => runner.run_script(store.path(), file?.path())
+    :show(store, keys) => runner.print(report.chains_text(journal.load(store.path()), keys))
   }
-
-  match line {
-    :blank => {}
-    :show(keys) => @output.add(report.chains_text(@sessions.store, keys))
-    :step(session, action) => @sessions.submit(session, Step { line_number, action })
-  }
-
-  @describe_events()
 }
 
-fn Run.describe_events(edit self) {
-  for event in @sessions.take_events() { @output.add(report.event_line(event)) }
-}
-
-fn Run.take_script(edit self, edit input: io.Reader) {
-  var line_number = 0
-  while (input.read_line() catch e { fail Failure.read_failed("{e}") }) is some(line) {
-    line_number += 1
-    @take_line(line_number, line)
-
-    // Whoever is typing may want the answers before they send the next line.
-    if not input.buffered().has('\n') or @output.size > max_held_bytes { @flush() }
-  }
-
-  @sessions.end_script()
-}
-
-fn Run.flush(edit self) {
-  @describe_events()
-  print(replace(edit @output, ""))
-}
-
-fn print(text: Str) {
-  io.write_stdout(text) catch e { fail Failure.write_failed("the output is incomplete: {e}") }
-}
-
-fn run_script(path: Path?) {
-  var input = io.reader_or_stdin(path) catch e { fail Failure.read_failed("{e}") }
-  var run = Run { sessions: Sessions(Store.new()) }
-
-  // A mistake stops the script, since going on could commit a transaction with a step missing.
-  run.take_script(edit input) catch BadLine(bad) {
-    run.flush()
-    fail Failure.bad_script("line {bad.line_number}: {bad.message}")
-  }
-
-  run.flush()
+fn report_error(exit_code: u8, message: Str) -> u8 {
+  io.report(exit_code, "tsorder: {system.unquoted_line(message)}")
 }
 
 fn main() -> u8 {
   command = cli.read<Command>("tsorder") catch e { return cli.report(e) }
-  :run(file) = command
-  run_script(file?.path()) catch failure {
-    (exit_code, message) = match failure {
-      :bad_script(message) => (u8(1), message)
-      :read_failed(message) => (u8(2), message)
-      :write_failed(message) => (u8(3), message)
+  perform(command) catch failure {
+    folder = match command {
+      :run(store, _) | :show(store, _) => store.path()
     }
 
-    return io.report(exit_code, "tsorder: {system.unquoted_line(message)}")
+    return match failure {
+      BadLine(bad) => report_error(1, "line {bad.line_number}: {bad.message}")
+      InputFailed(input) => report_error(2, "{input.cause}")
+      journal.Problem(problem) => report_error(3, "{folder.display()}: {problem.message}")
+      io.Error(cause) => report_error(3, "{cause}")
+      OutputFailed(output) => report_error(4, "the output is incomplete: {output.cause}")
+    }
   }
 
   0

@@ -1,10 +1,12 @@
 // These tests run the real main on a simulated machine.
-import server/scenarios { CommandResult, becomes_true, run_command, start_command, write_file }
+import server/scenarios {
+  CommandResult, becomes_true, kill, main_host, power_loss, run_command, start_command, write_file,
+}
 
 fn with_tool(scene: fn()) { scenarios.run(main, autostart: false, scene) }
 
 // Runs a script whose lines are separated by semicolons.
-fn run(lines: Str) -> CommandResult { run_command("run", input: lines.replace(";", "\n")) }
+fn run(lines: Str) -> CommandResult { run_command("run db", input: lines.replace(";", "\n")) }
 
 test "a slow writer, a wait and a refusal" with scenarios {
   with_tool(() => {
@@ -29,7 +31,7 @@ test "a slow writer, a wait and a refusal" with scenarios {
         show
         """,
     )
-    expect run_command("run script") == CommandResult {
+    expect run_command("run db script") == CommandResult {
       stdout: """
         ann #1 begins
         bob #2 begins
@@ -80,18 +82,57 @@ test "a mistake stops the script, after printing what came before it" with scena
 
 test "a script that can't be read" with scenarios {
   with_tool(() => {
-    expect run_command("run x")
+    expect run_command("run db x")
       == CommandResult { exit_code: 2, stderr: "tsorder: \"x\": no such file or folder\n" }
   })
 }
 
 test "each line is answered as it arrives, until the reader goes away" with scenarios {
   with_tool(() => {
-    process = start_command("run")
+    process = start_command("run db")
     process.type_text("a: begin\na: com")
     expect becomes_true(1s, () => process.stdout() == "a #1 begins\n")
     process.close_output()
     process.type_text("mit\n")
-    expect process.wait_for_exit(1m) == 3
+    expect process.wait_for_exit(1m) == 4
+  })
+}
+
+test "a kill or a power cut keeps the committed chains, and the numbers go on" with scenarios {
+  with_tool(() => {
+    process = start_command("run db")
+    process.type_text("a: begin\nb: begin\nb: write x 2\nb: commit\na: write x 1\n")
+    process.type_text("c: begin\nc: read x\nd: begin\n")
+    expect becomes_true(1s, () => process.stdout().contains("d #4 begins"))
+    if each(true, false) { kill() } else { power_loss() }
+    main_host().start()
+
+    expect run_command("show db")
+      == CommandResult { stdout: "x\n  #0 nothing\n  #2 \"2\", read by #3\n" }
+    expect run("a: begin;a: commit").stdout == "a #5 begins\na #5 commits\n"
+  })
+}
+
+test "while a run has the store, another is turned away but show works" with scenarios {
+  with_tool(() => {
+    process = start_command("run db")
+    process.type_text("a: begin\na: write x 1\na: commit\nb: begin\nb: write y 2\n")
+    expect becomes_true(1s, () => process.stdout().contains("writes y"))
+    expect run("c: begin")
+      == CommandResult { exit_code: 3, stderr: "tsorder: db: another run is using this store\n" }
+    expect run_command("show db y x").stdout == "y\n  #0 nothing\nx\n  #0 nothing\n  #1 \"1\"\n"
+  })
+}
+
+test "a store that's missing or damaged" with scenarios {
+  with_tool(() => {
+    expect run_command("show db")
+      == CommandResult { exit_code: 3, stderr: "tsorder: db: there's no store here\n" }
+    _ = run("a: begin;a: write x 1;a: commit")
+    write_file("db/head", "")
+    expect run_command(each("show db", "run db")) == CommandResult {
+      exit_code: 3,
+      stderr: "tsorder: db: the store is damaged: its head is corrupt\n",
+    }
   })
 }

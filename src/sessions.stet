@@ -2,7 +2,7 @@
 import sorted { SortedMap }
 import ./chain { Conflict, Number }
 import ./script { Action, BadLine }
-import ./store { Store }
+import ./store { Change, Store }
 
 pub data Event { session: Text, number: Number, outcome: Outcome }
 
@@ -41,6 +41,8 @@ pub fn Sessions.new(take store: Store) -> Sessions { Sessions { store } }
 
 // Returns what has happened since the last call.
 pub fn Sessions.take_events(edit self) -> List<Event> { replace(edit @events, []) }
+
+pub fn Sessions.take_unsaved(edit self) -> List<Change> { @store.take_unsaved() }
 
 // Runs the step, and all that it sets free. If its session is waiting, it's kept for later.
 pub fn Sessions.submit(edit self, name: Str, take step: Step) {

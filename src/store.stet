@@ -1,6 +1,6 @@
 // The transactions and the chains of all keys, in memory.
 import bytes { Bytes }
-import ./chain { Chain, Conflict, Number, PastRead, ReadOutcome, keeps_others }
+import ./chain { Chain, Conflict, Number, PastRead, ReadOutcome, Version, keeps_others }
 
 // What has to be saved for the committed chains to be rebuilt. A write becomes one when it commits.
 pub type Change = wrote(key: Text, writer: Number, value: Text?) | read(key: Text, reader: Number)
@@ -93,6 +93,7 @@ pub fn Store.read(edit self, reader: Number, key: Str) -> ReadOutcome {
 
   // A reader only waits for an open transaction with a lower number, so waits can't form a cycle.
   claim if result is :must_wait(writer) { writer < reader and @open.has(writer) }
+  claim is_answer(result, @chains[key].latest_for(reader), reader)
   claim if result is :found(writer, value) {
     writer == reader or @chains[key].past_reads.has(PastRead { reader, writer, value })
   }
@@ -101,6 +102,14 @@ pub fn Store.read(edit self, reader: Number, key: Str) -> ReadOutcome {
   version = chain.latest_for(reader)
   if version.is_committed and version.highest_reader < reader { @unsaved.push(:read(key, reader)) }
   chain.read(reader)
+}
+
+spec fn is_answer(outcome: ReadOutcome, latest: Version, reader: Int) -> Bool {
+  is_readable = latest.is_committed or latest.writer == reader
+  match outcome {
+    :found(writer, value) => is_readable and writer == latest.writer and value == latest.value
+    :must_wait(writer) => not is_readable and writer == latest.writer
+  }
 }
 
 // A value of none deletes the key. A write that's refused aborts its transaction.
@@ -122,6 +131,9 @@ pub fn Store.commit(edit self, number: Number) {
   require @open.has(number)
   claim not @open.has(number)
   claim every key in (old @open)[number] { @chains[key].has_committed(number) }
+  claim every key in (old @open)[number] {
+    @chains[key].latest_for(number).value == (old @chains)[key].latest_for(number).value
+  }
 
   @unsaved.append(@changes_of(number))
   finish_writes(edit @chains, @open[number], number, :commit)
@@ -189,10 +201,11 @@ fn finish_writes(edit chains: Map<Text, Chain>, keys: Set<Text>, writer: Number,
   }
 }
 
-spec fn is_finished(before: Chain, after: Chain, writer: Int, ending: Ending) -> Bool {
+spec fn is_finished(before: Chain, after: Chain, writer: Number, ending: Ending) -> Bool {
   keeps_others(before, after, writer)
     and (every version in after.versions {
       version.writer != writer or (ending == :commit and version.is_committed)
     })
+    and (ending == :abort or after.latest_for(writer).value == before.latest_for(writer).value)
     and (ending == :abort or any version in after.versions { version.writer == writer })
 }

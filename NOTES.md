@@ -19,3 +19,17 @@
 5. A commit that was printed is still there after a kill or a power cut.
 6. No number is given twice, even after a restart.
 7. A damaged store is reported, and never taken for a shorter history.
+
+## Other rules
+- After a refusal, the session's steps are printed as skipped until its `commit`, `abort` or `begin`.
+- A reader waits for the writer that it met, even if a nearer version commits meanwhile.
+- Sessions that are set free resume lowest number first, each until it waits again or has no lines left.
+- When the script ends, open transactions abort, oldest first. A session that this sets free still
+  runs its waiting lines, including a `commit`.
+- A malformed line, a `begin` in an open transaction, or another step outside one stops the script.
+  Commits before it stand, open transactions are dropped, and waiting lines don't run.
+- A commit that wasn't printed before a kill or a failure may have been saved, but only whole.
+- A script is UTF-8. Names and keys are single words, and a name has no colon and doesn't start with
+  `#`. A value is trimmed, can't be empty, and is printed as a JSON string.
+- `show` with no keys goes in byte order, and leaves out keys that have no version and were never read.
+- A damaged store is left as it is. There's no command to repair one.

@@ -26,6 +26,13 @@ pub type Chain {
   claim every past in @past_reads { saw_committed(@versions, past) }
   claim every past in @past_reads { missed_no_write(@versions, past) }
 
+  // A mark that could refuse a write was left by a real read of that version.
+  claim every version in @versions {
+    version.highest_reader <= version.writer or any past in @past_reads {
+      past.reader == version.highest_reader and past.writer == version.writer
+    }
+  }
+
 spec fn is_in_order(versions: [Version]) -> Bool {
   every j in 0..versions.size {
     every i in 0..j { versions[i].writer < versions[j].writer }
@@ -73,13 +80,13 @@ pub fn Chain.read(edit self, reader: Number) -> ReadOutcome {
     writer == latest.writer and writer < reader and identical(self, old self)
   }
 
-  claim if result is :found(writer, value) {
-    writer == latest.writer
-      and value == latest.value
-      and (writer == reader or @past_reads.has(PastRead { reader, writer, value }))
-  }
-
-  claim every past in old @past_reads { @past_reads.has(past) }
+  claim if result is :found(writer, value) { writer == latest.writer and value == latest.value }
+  claim @past_reads
+    == if result is :found(writer, value) and writer != reader {
+      old @past_reads + [PastRead { reader, writer, value }]
+    } else {
+      old @past_reads
+    }
 
   // All that changes is that the version remembers its highest reader.
   claim @versions.size == (old @versions).size
@@ -109,12 +116,26 @@ pub fn Chain.write(edit self, writer: Number, take value: Text?) -> Conflict? {
   proved require not @has_committed(writer)
   spec latest = old @latest_for(writer)
   claim (result is not none) == (latest.highest_reader > writer)
-  claim if result is not none { identical(self, old self) }
+
+  // It's refused exactly when it would land between a reader and the version that it was given.
+  claim (result is not none) == any past in old @past_reads { past.writer < writer < past.reader }
+  claim if result is some(conflict) {
+    conflict.writer == latest.writer
+      and conflict.reader == latest.highest_reader
+      and identical(self, old self)
+  }
+
   claim if result is none {
     @has_unfinished(writer) and @latest_for(writer).value == old value
   }
 
   claim keeps_others(old self, self, writer)
+
+  // A write leaves no mark of its own.
+  claim if result is none {
+    @latest_for(writer).highest_reader
+      == if latest.writer == writer { latest.highest_reader } else { 0 }
+  }
 
   at = @position_for(writer)
   if @versions[at].highest_reader > writer {

@@ -118,6 +118,7 @@ pub fn Store.write(edit self, writer: Number, key: Str, take value: Text?) -> Co
   claim (result is not none)
     == ((old @chains).get(key) is some(was) and was.latest_for(writer).highest_reader > writer)
   claim @open.has(writer) == (result is none)
+  claim if result is not none { has_no_versions(@chains, writer) }
   claim if result is none {
     @chains[key].has_unfinished(writer) and @chains[key].latest_for(writer).value == old value
   }
@@ -150,12 +151,16 @@ pub fn Store.commit(edit self, number: Number) {
 pub fn Store.abort(edit self, number: Number) {
   require @open.has(number)
   claim not @open.has(number)
-  claim every _, chain in @chains {
-    every version in chain.versions { version.writer != number }
-  }
+  claim has_no_versions(@chains, number)
 
   finish_writes(edit @chains, @open[number], number, :abort)
   _ = @open.swap_remove(number)
+}
+
+spec fn has_no_versions(chains: Map<Text, Chain>, writer: Int) -> Bool {
+  every _, chain in chains {
+    every version in chain.versions { version.writer != writer }
+  }
 }
 
 fn Store.changes_of(self, writer: Number) -> List<Change> {

@@ -20,6 +20,7 @@ pub type Chain {
   pub readonly past_reads: ProofOnly<List<PastRead>> = proof_only([]),
 }
   claim @versions.size > 0 and @versions[0].writer == 0 and @versions[0].is_committed
+  claim @versions[0].value is none
   claim is_in_order(@versions)
 
   // Every read ever answered still has the answer that running in number order would give.

@@ -1,6 +1,7 @@
 // The transactions and the chains of all keys, in memory.
 import bytes { Bytes }
 import ./chain { Chain, Conflict, Number, PastRead, ReadOutcome, Version, keeps_others }
+import ./serial { History, Read }
 
 // What has to be saved for the committed chains to be rebuilt. A write becomes one when it commits.
 pub type Change = wrote(key: Text, writer: Number, value: Text?) | read(key: Text, reader: Number)
@@ -12,6 +13,7 @@ pub type Store {
   pub readonly chains: Map<Text, Chain> = Map(),
   pub readonly open: Map<Number, Set<Text>> = Map(),  // each open transaction's written keys
   unsaved: List<Change> = [],
+  pub readonly history: ProofOnly<History> = proof_only(serial.empty_history()),
 }
   claim every number, _ in @open { 0 < number <= @last_number }
 
@@ -33,12 +35,49 @@ pub type Store {
     }
   }
 
+  // The chains hold just what was written and read, so no step can touch another's values.
+  claim every key, chain in @chains { holds_only(chain, key, @history) }
+  claim every writer: Number, key: Text {
+    if @history.writes.has((writer, key)) {
+      writer > 0 and @chains.has(key) and has_version(@chains[key], writer)
+    }
+  }
+
+  claim every read in @history.reads.keys() {
+    @chains.has(read.key) and remembers(@chains[read.key], read)
+  }
+
+  claim every number in @history.committed.keys() {
+    number <= @last_number and not @open.has(number)
+  }
+
+  claim every write, _ in @history.writes { @open.has(write.0) or @history.committed.has(write.0) }
+
   claim every method { @last_number >= old @last_number }
 
   // No committed version is ever changed or dropped, and no read is forgotten.
   claim every method {
     every key, was in old @chains { @chains.has(key) and keeps_history(was, @chains[key]) }
   }
+
+spec fn holds_only(chain: Chain, key: Text, history: History) -> Bool {
+  (every version in chain.versions {
+    version.writer == 0
+      or history.writes.has((version.writer, key))
+        and history.writes[(version.writer, key)] == version.value
+  })
+    and every past in chain.past_reads {
+      history.reads.has(Read { reader: past.reader, key, writer: past.writer, value: past.value })
+    }
+}
+
+spec fn has_version(chain: Chain, writer: Int) -> Bool {
+  any version in chain.versions { version.writer == writer }
+}
+
+spec fn remembers(chain: Chain, read: Read) -> Bool {
+  chain.past_reads.has(PastRead { reader: read.reader, writer: read.writer, value: read.value })
+}
 
 spec fn keeps_history(before: Chain, after: Chain) -> Bool {
   (every past in before.past_reads { after.past_reads.has(past) })
@@ -49,15 +88,44 @@ spec fn keeps_history(before: Chain, after: Chain) -> Bool {
     }
 }
 
+// Rule 1, for reads. Each got what it would have if the committed transactions had run one at a
+// time, in number order. That holds of every store, so it stays true whatever commits later.
+pub proof fn reads_are_serial(store: Store, read: Read) {
+  require store.history.reads.has(read)
+  claim read.reader > 0 and read.value == store.history.value_after(read.reader - 1, read.key)
+
+  prove remembers(store.chains[read.key], read)
+
+  serial.value_carries_over(store.history, read.key, read.writer, read.reader - 1)
+}
+
+// Rule 1, for what's stored. At any point in that order, a key's latest committed version holds
+// what such a run would have left.
+pub proof fn versions_are_serial(store: Store, key: Text, version: Version, point: Number) {
+  require store.chains.has(key) and store.chains[key].versions.has(version)
+  require version.is_committed and version.writer <= point
+  require every later in store.chains[key].versions {
+    if version.writer < later.writer <= point { not later.is_committed }
+  }
+
+  claim version.value == store.history.value_after(point, key)
+
+  serial.value_carries_over(store.history, key, version.writer, point)
+}
+
 // The first transaction gets the number after `last_number`.
 pub fn Store.new(last_number: Number = 0) -> Store {
-  claim result.last_number == last_number
+  claim result.last_number == last_number and identical(result.history, serial.empty_history())
 
   Store { last_number }
 }
 
 // Returns the changes since the last call, in the order that `restore` needs them.
-pub fn Store.take_unsaved(edit self) -> List<Change> { replace(edit @unsaved, []) }
+pub fn Store.take_unsaved(edit self) -> List<Change> {
+  claim identical(@history, old @history)
+
+  replace(edit @unsaved, [])
+}
 
 // Repeats a saved change, under the same rules as when it was made. Returns false if it breaks
 // them.
@@ -67,13 +135,16 @@ pub fn Store.restore(edit self, take change: Change) -> Bool {
   match take change {
     :wrote(key, writer, value) => {
       if writer > @last_number { return false }
+      spec restored = @history.with_write(writer, key, value).with_commit(writer)
       edit chain = @chains.get_or_insert_by(key, () => Chain.new())
       if chain.has_committed(writer) or chain.write(writer, value) is not none { return false }
       chain.commit(writer)
+      @history = proof_only(restored)
     }
     :read(key, reader) => {
       if reader > @last_number { return false }
-      _ = @chains.get_or_insert_by(key, () => Chain.new()).read(reader)
+      outcome = @chains.get_or_insert_by(key, () => Chain.new()).read(reader)
+      @history = proof_only(after_read(@history, reader, key, outcome))
     }
   }
 
@@ -82,6 +153,7 @@ pub fn Store.restore(edit self, take change: Change) -> Bool {
 
 pub fn Store.begin(edit self) -> Number {
   claim result == old @last_number + 1 and @last_number == result
+  claim @open.has(result) and identical(@history, old @history)
 
   @last_number += 1
   @open[@last_number] = Set()
@@ -98,10 +170,28 @@ pub fn Store.read(edit self, reader: Number, key: Str) -> ReadOutcome {
     writer == reader or @chains[key].past_reads.has(PastRead { reader, writer, value })
   }
 
+  // It's told its own last write, if it has made one. Any other answer goes into the history.
+  claim identical(@history, after_read(old @history, reader, key, result))
+  claim if @history.writes.has((reader, key)) {
+    result == :found(reader, @history.writes[(reader, key)])
+  } else {
+    not (result is :found(writer, _) and writer == reader)
+  }
+
   edit chain = @chains.get_or_insert_by(key, () => Chain.new())
   version = chain.latest_for(reader)
   if version.is_committed and version.highest_reader < reader { @unsaved.push(:read(key, reader)) }
-  chain.read(reader)
+  outcome = chain.read(reader)
+  @history = proof_only(after_read(@history, reader, key, outcome))
+  outcome
+}
+
+spec fn after_read(history: History, reader: Number, key: Text, outcome: ReadOutcome) -> History {
+  if outcome is :found(writer, value) and writer != reader {
+    history.with_read(Read { reader, key, writer, value })
+  } else {
+    history
+  }
 }
 
 spec fn is_answer(outcome: ReadOutcome, latest: Version, reader: Int) -> Bool {
@@ -117,20 +207,40 @@ pub fn Store.write(edit self, writer: Number, key: Str, take value: Text?) -> Co
   require @open.has(writer)
   claim (result is not none)
     == ((old @chains).get(key) is some(was) and was.latest_for(writer).highest_reader > writer)
+
+  // It's refused exactly when it would land between a real read and the version that was read.
+  claim (result is not none) == any read in (old @history).reads.keys() {
+    read.key == key and read.writer < writer < read.reader
+  }
+
+  claim if result is none {
+    identical(@history, (old @history).with_write(writer, key, old value))
+  } else {
+    identical(@history, (old @history).with_abort(writer))
+  }
+
   claim @open.has(writer) == (result is none)
   claim if result is not none { has_no_versions(@chains, writer) }
   claim if result is none {
     @chains[key].has_unfinished(writer) and @chains[key].latest_for(writer).value == old value
   }
 
+  spec accepted = @history.with_write(writer, key, value)
   conflict = @chains.get_or_insert_by(key, () => Chain.new()).write(writer, value)
-  if conflict is none { _ = @open[writer].add(key) } else { @abort(writer) }
+  if conflict is none {
+    _ = @open[writer].add(key)
+    @history = proof_only(accepted)
+  } else {
+    @abort(writer)
+  }
+
   conflict
 }
 
 pub fn Store.commit(edit self, number: Number) {
   require @open.has(number)
   claim not @open.has(number)
+  claim identical(@history, (old @history).with_commit(number))
   claim every key in (old @open)[number] { @chains[key].has_committed(number) }
   claim every key in (old @open)[number] {
     @chains[key].latest_for(number).value == (old @chains)[key].latest_for(number).value
@@ -146,15 +256,18 @@ pub fn Store.commit(edit self, number: Number) {
   }
 
   _ = @open.swap_remove(number)
+  @history = proof_only(@history.with_commit(number))
 }
 
 pub fn Store.abort(edit self, number: Number) {
   require @open.has(number)
   claim not @open.has(number)
+  claim identical(@history, (old @history).with_abort(number))
   claim has_no_versions(@chains, number)
 
   finish_writes(edit @chains, @open[number], number, :abort)
   _ = @open.swap_remove(number)
+  @history = proof_only(@history.with_abort(number))
 }
 
 spec fn has_no_versions(chains: Map<Text, Chain>, writer: Int) -> Bool {

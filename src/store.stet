@@ -88,6 +88,21 @@ spec fn keeps_history(before: Chain, after: Chain) -> Bool {
     }
 }
 
+// Whether every transaction but this one is still open, with the same unfinished values.
+spec fn spares_others(before: Store, after: Store, number: Number) -> Bool {
+  (every other, _ in after.open { other == number or before.open.has(other) })
+    and (every other, _ in before.open { other == number or after.open.has(other) })
+    and every key, chain in before.chains {
+      every was in chain.versions {
+        was.is_committed
+          or was.writer == number
+          or after.chains.has(key) and any version in after.chains[key].versions {
+            version.writer == was.writer and version.value == was.value and not version.is_committed
+          }
+      }
+    }
+}
+
 // Rule 1, for reads. Each got what it would have if the committed transactions had run one at a
 // time, in number order. That holds of every store, so it stays true whatever commits later.
 pub proof fn reads_are_serial(store: Store, read: Read) {
@@ -154,6 +169,7 @@ pub fn Store.restore(edit self, take change: Change) -> Bool {
 pub fn Store.begin(edit self) -> Number {
   claim result == old @last_number + 1 and @last_number == result
   claim @open.has(result) and identical(@history, old @history)
+  claim spares_others(old self, self, result)
 
   @last_number += 1
   @open[@last_number] = Set()
@@ -162,6 +178,7 @@ pub fn Store.begin(edit self) -> Number {
 
 pub fn Store.read(edit self, reader: Number, key: Str) -> ReadOutcome {
   require @open.has(reader)
+  claim @open.has(reader) and spares_others(old self, self, reader)
 
   // A reader only waits for an open transaction with a lower number, so waits can't form a cycle.
   claim if result is :must_wait(writer) { writer < reader and @open.has(writer) }
@@ -220,6 +237,7 @@ pub fn Store.write(edit self, writer: Number, key: Str, take value: Text?) -> Co
   }
 
   claim @open.has(writer) == (result is none)
+  claim spares_others(old self, self, writer)
   claim if result is not none { has_no_versions(@chains, writer) }
   claim if result is none {
     @chains[key].has_unfinished(writer) and @chains[key].latest_for(writer).value == old value
@@ -239,7 +257,7 @@ pub fn Store.write(edit self, writer: Number, key: Str, take value: Text?) -> Co
 
 pub fn Store.commit(edit self, number: Number) {
   require @open.has(number)
-  claim not @open.has(number)
+  claim not @open.has(number) and spares_others(old self, self, number)
   claim identical(@history, (old @history).with_commit(number))
   claim every key in (old @open)[number] { @chains[key].has_committed(number) }
   claim every key in (old @open)[number] {
@@ -261,7 +279,7 @@ pub fn Store.commit(edit self, number: Number) {
 
 pub fn Store.abort(edit self, number: Number) {
   require @open.has(number)
-  claim not @open.has(number)
+  claim not @open.has(number) and spares_others(old self, self, number)
   claim identical(@history, (old @history).with_abort(number))
   claim has_no_versions(@chains, number)
 

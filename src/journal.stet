@@ -51,8 +51,15 @@ pub fn load(folder: Path) -> Store {
 // Makes all of the changes durable, along with the last number given, or else none of them. After a
 // failure, the journal has to be opened again.
 pub fn Journal.save(edit self, changes: [Change], last_number: Number) {
+  spec encoded = changes.flat_map(change => bytes.written(change))
+  claim before io.Appender.add(_, data) { data == encoded }
+
+  // The new head counts all of the changes, and they're on the disk before it is.
   claim before save_head(_, head) {
-    head.last_number == last_number and (changes.is_empty() or io.Appender.sync returned _)
+    head.last_number == last_number
+      and head.journal_size == old @appender.size + encoded.size
+      and (changes.is_empty() or io.Appender.add returned _)
+      and after io.Appender.add returned _ { io.Appender.sync returned _ }
   }
 
   claim if succeeds {
@@ -79,6 +86,8 @@ pub fn Journal.save(edit self, changes: [Change], last_number: Number) {
 }
 
 fn save_head(folder: Path, head: Head) {
+  claim if succeeds { io.save(durable: true) returned _ }
+
   body = bytes.encode(head)
   io.save("{folder}/head", concat([crc.crc32c(0, body).le_bytes(), body]))
 }

@@ -5,6 +5,7 @@ import ./journal { Journal }
 import ./report
 import ./script { BadLine }
 import ./sessions { Sessions, Step }
+import ./store { Store }
 
 // These tell the streams' failures from those of the store's files.
 pub data InputFailed { cause: io.Error }
@@ -17,6 +18,13 @@ unique type Run { journal: Journal, sessions: Sessions, output: Text = "" }
 
 // Runs the script in this file, or else standard input, on the store in this folder.
 pub fn run_script(folder: Path, script_path: Path?) {
+  // There's no other way to print, or to take a change off the list of those to save.
+  claim never uses Stdout except [Run.end_batch]
+  claim never uses Store.take_unsaved except [Run.end_batch]
+
+  // After a failed save, the store in memory is ahead of its files, so the run can't go on.
+  claim before print(_) { Journal.save never failed }
+
   var input = io.reader_or_stdin(script_path) catch cause { fail InputFailed { cause } }
   (opened, store) = journal.open(folder)
   var run = Run { journal: opened, sessions: Sessions(store) }
@@ -64,10 +72,15 @@ fn Run.describe_events(edit self) {
 }
 
 fn Run.end_batch(edit self) {
-  // Nothing is printed until it has been saved, along with the highest number given.
+  // Nothing is printed until every change has been saved, along with the highest number given.
+  spec store = old @sessions.store
   claim before print(_) {
-    any Journal.save(_, _, saved) returned _ { saved == old @sessions.store.last_number }
+    any Journal.save(_, saved_changes, saved_number) returned _ {
+      saved_changes == store.unsaved and saved_number == store.last_number
+    }
   }
+
+  claim never uses Stdout except [print]
 
   @describe_events()
   last_number = @sessions.store.last_number

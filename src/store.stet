@@ -12,7 +12,7 @@ pub type Store {
   pub readonly last_number: Number = 0,
   pub readonly chains: Map<Text, Chain> = Map(),
   pub readonly open: Map<Number, Set<Text>> = Map(),  // each open transaction's written keys
-  unsaved: List<Change> = [],
+  pub readonly unsaved: List<Change> = [],
   pub readonly history: ProofOnly<History> = proof_only(serial.empty_history()),
 }
   claim every number, _ in @open { 0 < number <= @last_number }
@@ -137,7 +137,7 @@ pub fn Store.new(last_number: Number = 0) -> Store {
 
 // Returns the changes since the last call, in the order that `restore` needs them.
 pub fn Store.take_unsaved(edit self) -> List<Change> {
-  claim identical(@history, old @history)
+  claim result == old @unsaved and identical(self, Store { ..old self, unsaved: [] })
 
   replace(edit @unsaved, [])
 }
@@ -146,6 +146,10 @@ pub fn Store.take_unsaved(edit self) -> List<Change> {
 // them.
 pub fn Store.restore(edit self, take change: Change) -> Bool {
   require @open.is_empty()
+  claim @open.is_empty() and @last_number == old @last_number and @unsaved == old @unsaved
+  claim if result and old change is :wrote(key, writer, value) {
+    identical(@history, (old @history).with_write(writer, key, value).with_commit(writer))
+  }
 
   match take change {
     :wrote(key, writer, value) => {
@@ -169,7 +173,7 @@ pub fn Store.restore(edit self, take change: Change) -> Bool {
 pub fn Store.begin(edit self) -> Number {
   claim result == old @last_number + 1 and @last_number == result
   claim @open.has(result) and identical(@history, old @history)
-  claim spares_others(old self, self, result)
+  claim spares_others(old self, self, result) and @unsaved == old @unsaved
 
   @last_number += 1
   @open[@last_number] = Set()
@@ -194,6 +198,15 @@ pub fn Store.read(edit self, reader: Number, key: Str) -> ReadOutcome {
   } else {
     not (result is :found(writer, _) and writer == reader)
   }
+
+  // It's listed for saving if it raises a committed version's mark.
+  spec was = ((old @chains).get(key) else Chain.new()).latest_for(reader)
+  claim @unsaved
+    == if was.is_committed and was.highest_reader < reader {
+      old @unsaved + [Change.read(key, reader)]
+    } else {
+      old @unsaved
+    }
 
   edit chain = @chains.get_or_insert_by(key, () => Chain.new())
   version = chain.latest_for(reader)
@@ -237,7 +250,7 @@ pub fn Store.write(edit self, writer: Number, key: Str, take value: Text?) -> Co
   }
 
   claim @open.has(writer) == (result is none)
-  claim spares_others(old self, self, writer)
+  claim spares_others(old self, self, writer) and @unsaved == old @unsaved
   claim if result is not none { has_no_versions(@chains, writer) }
   claim if result is none {
     @chains[key].has_unfinished(writer) and @chains[key].latest_for(writer).value == old value
@@ -264,6 +277,9 @@ pub fn Store.commit(edit self, number: Number) {
     @chains[key].latest_for(number).value == (old @chains)[key].latest_for(number).value
   }
 
+  claim (old @unsaved).is_prefix_of(@unsaved)
+  claim are_changes_of(@unsaved[(old @unsaved).size..], @history, number)
+
   @unsaved.append(@changes_of(number))
   finish_writes(edit @chains, @open[number], number, :commit)
   prove every other, written in @open {
@@ -281,7 +297,7 @@ pub fn Store.abort(edit self, number: Number) {
   require @open.has(number)
   claim not @open.has(number) and spares_others(old self, self, number)
   claim identical(@history, (old @history).with_abort(number))
-  claim has_no_versions(@chains, number)
+  claim has_no_versions(@chains, number) and @unsaved == old @unsaved
 
   finish_writes(edit @chains, @open[number], number, :abort)
   _ = @open.swap_remove(number)
@@ -294,9 +310,36 @@ spec fn has_no_versions(chains: Map<Text, Chain>, writer: Int) -> Bool {
   }
 }
 
+// Whether these changes have all of a transaction's writes, and nothing of another's.
+spec fn are_changes_of(changes: [Change], history: History, number: Number) -> Bool {
+  (every key: Text {
+    if history.writes.has((number, key)) {
+      changes.has(:wrote(key, number, history.writes[(number, key)]))
+    }
+  }) and every change in changes { is_change_of(change, history, number) }
+}
+
+spec fn is_change_of(change: Change, history: History, number: Number) -> Bool {
+  match change {
+    :wrote(key, writer, value) => writer == number
+      and history.writes.has((writer, key))
+      and history.writes[(writer, key)] == value
+    :read(key, reader) => reader == number and history.writes.has((reader, key))
+  }
+}
+
 fn Store.changes_of(self, writer: Number) -> List<Change> {
+  require @open.has(writer)
+  claim are_changes_of(result, @history, writer)
+
+  keys = @open[writer]
   var changes = List<Change>()
-  for key in @open[writer] {
+  for key in keys {
+    invariant every change in changes { is_change_of(change, @history, writer) }
+    invariant every done in keys {
+      _rest.has(done) or changes.has(:wrote(done, writer, @history.writes[(writer, done)]))
+    }
+
     version = @chains[key].latest_for(writer)
     changes.push(:wrote(key, writer, version.value))
 

@@ -27,6 +27,14 @@ pub unique type Journal { folder: Path, head: Head, appender: io.Appender, _lock
 
 // Restores the store in this folder, or makes an empty one there.
 pub fn open(folder: Path) -> (Journal, Store) {
+  // A damaged store is left as it is, and a sound one loses only what its head doesn't count.
+  claim before save_head(_, saved) { restore(head: saved) returned _ }
+  claim before io.Appender.cut_to(_, size) {
+    any save_head(_, saved) returned _ { size == saved.journal_size }
+  }
+
+  claim if succeeds { save_head returned _ }
+
   io.make_folders(folder)
   lock = io.lock("{folder}/", 0s) catch io.Error { reason: :busy, .. } { fail Problem.in_use }
   head = read_head(folder) else Head {}
@@ -43,6 +51,10 @@ pub fn open(folder: Path) -> (Journal, Store) {
 // Restores the store as of its latest save, changing nothing. It needs no lock, since a run only
 // writes past the part of the journal that counts.
 pub fn load(folder: Path) -> Store {
+  claim if succeeds {
+    after read_head returned _ { io.sync(folder) returned _ }
+  }
+
   head = read_head(folder) else fail Problem.no_store
   io.sync(folder)  // The head may be so new that a power cut could still take it back.
   restore(folder, head)

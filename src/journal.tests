@@ -12,10 +12,11 @@ fn commit_one(value: Str) -> Number {
   number
 }
 
-fn saved_values() -> List<Text?> {
-  (_, store) = open("db")
+fn values_in(store: Store) -> List<Text?> {
   store.chains["x"].versions.map(version => version.value)
 }
+
+fn saved_values() -> List<Text?> { values_in(open("db").1) }
 
 test "each run goes on from the last" {
   expect commit_one("a") == 1 and commit_one("b") == 2
@@ -58,4 +59,24 @@ test "a lost file isn't taken for an empty store" {
 test "one run at a time" {
   _first = open("db")
   expect open("db") fails Problem.in_use
+}
+
+// Leaves the store as a run does if it's killed after it renames its head, and before it syncs
+// that.
+fn commit_with_unsynced_head(value: Str) {
+  before = io.read("db/head")
+  _ = commit_one(value)
+  io.save("db/next", io.read("db/head"))
+  io.save("db/head", before)
+  io.rename("db/next", "db/head", durable: false)
+}
+
+test "what was restored from an unsynced head survives a power cut" {
+  _ = commit_one("a")
+  commit_with_unsynced_head("b")
+  seen = if each(true, false) { load("db") } else { open("db").1 }
+  expect values_in(seen) == [none, "a", "b"]
+
+  Disk.restart(each(0..10))
+  expect values_in(load("db")) == [none, "a", "b"]
 }

@@ -18,7 +18,8 @@
 4. A transaction commits all of its writes or none.
 5. A commit that was printed is still there after a kill or a power cut.
 6. No number is given twice, even after a restart.
-7. A damaged store is reported, and never taken for a shorter history.
+7. A damaged store is reported, and never taken for a shorter history. That includes an earlier copy
+   of its head, with or without its journal, as long as its witness is left.
 
 ## Other rules
 - After a refusal, the session's steps are printed as skipped until its `commit`, `abort` or `begin`.
@@ -32,4 +33,5 @@
 - A script is UTF-8. Names and keys are single words, and a name has no colon and doesn't start with
   `#`. A value is trimmed, can't be empty, and is printed as a JSON string.
 - `show` with no keys goes in byte order, and leaves out keys that have no version and were never read.
+- A witness that's missing or garbled isn't damage, and the next run replaces it.
 - A damaged store is left as it is. There's no command to repair one.

@@ -63,8 +63,13 @@ Refusals and aborts aren't errors.
 
 ## Files and size
 STORE/journal has every committed write and every rise in a version's highest reader. STORE/head has
-the last number given, and the size and checksum of the part of the journal that counts. A batch of
-lines is saved first and printed afterward.
+the last number given, and the size and checksum of the part of the journal that counts.
+STORE/witness is written after the head, and says how far it went, so that an earlier head isn't taken
+for the latest. A batch of lines is saved first and printed afterward.
+
+Back up and restore the whole folder, between runs. Nothing can tell that it's an earlier copy, so the
+numbers since then are given again. The same goes for an earlier head if the witness is also earlier,
+missing or garbled. A store from before there were witnesses gets one at its next run.
 
 Nothing is pruned, the whole store is held in memory, and each command replays the journal. A million
 small transactions took 3 s, 190 MB of memory and 42 MB of disk, and `show` then took 2 s. Slipping

@@ -1,4 +1,5 @@
 // Tries a kill, a power cut and a failing disk at each of the real main's file operations.
+import sim
 import server/scenarios {
   CommandResult, check_concurrent, main_host, power_loss, run_command, set_disk_fault,
   start_command, wait,
@@ -95,5 +96,23 @@ test "two commands at once act as if one ran after the other" with scenarios {
       first_input: "a: begin\na: write x a\na: commit\n",
       second_input: "b: begin\nb: write x b\nb: commit\n",
     )
+  })
+}
+
+test "a show that's overtaken by a whole run doesn't take that for damage" with scenarios {
+  scenarios.run(main.main, autostart: false, () => {
+    expect run_command("run db", input: batches[0]).exit_code == 0
+    before = run_command("show db")
+    operation = each(1..=40)
+    (shown, overtaking) = sim.pause_at_file_operation(
+      operation,
+      1m,
+      () => run_command("show db"),
+      _ => run_command("run db", input: batches.join("")).exit_code,
+    )
+
+    expect overtaking is none | some(0)
+    if operation == 40 { expect overtaking is none }  // So no operation was left out.
+    expect shown == before or shown == run_command("show db")
   })
 }

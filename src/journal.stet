@@ -1,29 +1,42 @@
-// A store's two files.
+// A store's files.
 //
 // `journal` is every saved change, one after another. `head` says how much of the journal counts,
 // and is replaced atomically once that much has been synced. So whatever a crash leaves past that
-// point is ignored, and anything wrong before it is damage, even at the very end.
+// point is ignored, and anything wrong before it is damage, even at the very end. `witness` is
+// written after the head, and tells if an earlier one has been put back.
 import bytes { Bytes }
 import crc
 import io
 import ./chain { Number }
 import ./store { Change, Store }
+import ./witness { Progress, Witness }
 
 data Head { last_number: Number = 0, journal_size: Size = 0, journal_checksum: u32 = 0 }
 
 Head is Bytes { is_saved = true }
+
+fn Head.progress(self) -> Progress {
+  Progress { last_number: @last_number, journal_size: @journal_size }
+}
 
 pub table Problem | message: Str {
   no_store        | "there's no store here"
   in_use          | "another run is using this store"
   missing_head    | "the store is damaged: its head is missing"
   bad_head        | "the store is damaged: its head is corrupt"
+  stale_head      | "the store is damaged: its head is older than its last save"
   short_journal   | "the store is damaged: its journal is missing or cut short"
   bad_journal     | "the store is damaged: its journal is corrupt"
 }
 
 // A store's files, open for one run to add to.
-pub unique type Journal { folder: Path, head: Head, appender: io.Appender, _lock: io.Lock }
+pub unique type Journal {
+  folder: Path,
+  head: Head,
+  appender: io.Appender,
+  witness: Witness,
+  _lock: io.Lock,
+}
 
 // Restores the store in this folder, or makes an empty one there.
 pub fn open(folder: Path) -> (Journal, Store) {
@@ -33,7 +46,8 @@ pub fn open(folder: Path) -> (Journal, Store) {
     any save_head(_, saved) returned _ { size == saved.journal_size }
   }
 
-  claim if succeeds { save_head returned _ }
+  claim before witness.create(_, noted) { has_saved(noted) }
+  claim if succeeds { witness.create returned _ }
 
   io.make_folders(folder)
   lock = io.lock("{folder}/", 0s) catch io.Error { reason: :busy, .. } { fail Problem.in_use }
@@ -45,7 +59,16 @@ pub fn open(folder: Path) -> (Journal, Store) {
   save_head(folder, head)
   var appender = io.open_appender("{folder}/journal")
   appender.cut_to(head.journal_size)
-  (Journal { folder, head, appender, _lock: lock }, store)
+  (
+    Journal {
+      folder,
+      head,
+      appender,
+      witness: witness.create(folder, head.progress()),
+      _lock: lock,
+    },
+    store,
+  )
 }
 
 // Restores the store as of its latest save, changing nothing. It needs no lock, since a run only
@@ -74,8 +97,10 @@ pub fn Journal.save(edit self, changes: [Change], last_number: Number) {
       and after io.Appender.add returned _ { io.Appender.sync returned _ }
   }
 
+  // The witness is never ahead of the head, or a crash would look like damage.
+  claim before Witness.note(_, noted) { has_saved(noted) }
   claim if succeeds {
-    save_head returned _ or (changes.is_empty() and last_number == old @head.last_number)
+    Witness.note returned _ or (changes.is_empty() and last_number == old @head.last_number)
   }
 
   if changes.is_empty() and last_number == @head.last_number { return }
@@ -95,6 +120,13 @@ pub fn Journal.save(edit self, changes: [Change], last_number: Number) {
 
   save_head(@folder, head)
   @head = head
+  @witness.note(head.progress())
+}
+
+spec fn has_saved(progress: Progress) -> Bool {
+  any save_head(_, head) returned _ {
+    head.last_number == progress.last_number and head.journal_size == progress.journal_size
+  }
 }
 
 fn save_head(folder: Path, head: Head) {
@@ -106,16 +138,31 @@ fn save_head(folder: Path, head: Head) {
 
 // Returns none if the folder has no store.
 fn read_head(folder: Path) -> Head? {
-  // The head is made first, so looking in this order is right even while a store is being made.
+  // A head that falls short of the witness is never accepted, and nor is the lack of one.
+  claim if succeeds {
+    any witness.read(_) returned found {
+      if found is some(noted) {
+        result is some(head)
+          and head.last_number >= noted.last_number
+          and head.journal_size >= noted.journal_size
+      }
+    }
+  }
+
+  // A run saves the head before it makes the journal or writes the witness. So looking at the head
+  // last is right even during a run.
+  witnessed = witness.read(folder)
   has_journal = io.exists("{folder}/journal")
   saved = io.read("{folder}/head") catch io.Error { reason: :missing, .. } {
-    if has_journal { fail Problem.missing_head }
+    if has_journal or witnessed is not none { fail Problem.missing_head }
     return none
   }
 
   checksum = saved.le32(0) else fail Problem.bad_head
   if checksum != crc.crc32c(0, saved[4..]) { fail Problem.bad_head }
-  bytes.try_decode<Head>(saved[4..]) else fail Problem.bad_head
+  head = bytes.try_decode<Head>(saved[4..]) else fail Problem.bad_head
+  if witnessed is some(noted) and head.progress().is_behind(noted) { fail Problem.stale_head }
+  head
 }
 
 fn restore(folder: Path, head: Head) -> Store {

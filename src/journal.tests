@@ -1,3 +1,4 @@
+import codec
 import system { FakeDisk }
 
 with Fs, Disk, FileInfo, FileControl = FakeDisk.new()
@@ -56,6 +57,41 @@ test "a lost file isn't taken for an empty store" {
   expect open("db") fails Problem(problem) and problem == expected
 }
 
+test "the witness alone shows that there was a store" {
+  _ = commit_one("a")
+  for name in ["head", "journal"] { io.remove("db/{name}") }
+  expect open("db") fails Problem.missing_head
+}
+
+test "a witness that's changed or cut at any byte costs nothing, and the next run mends it" {
+  _ = commit_one("a")
+  whole = copy Fs.files["db/witness"]
+  for at in 0..whole.size {
+    var changed = copy whole
+    changed[at] ^= 2
+    for damaged in [changed, copy whole[..at]] {
+      Fs.files["db/witness"] = damaged
+      expect values_in(load("db")) == [none, "a"] and saved_values() == [none, "a"]
+      expect Fs.files["db/witness"] == whole
+    }
+  }
+}
+
+test "a store from before there were witnesses opens, and gets one" {
+  for (name, hex) in [
+    ("head", "a3f3b73883e0057f109c7615031baa0906cb"),
+    ("journal", "c3bd704178024132c3bd70417801e0c21a6d417803"),
+  ] {
+    Fs.files["db/{name}"] = codec.from_hex(hex) else panic("expected hex")
+  }
+
+  earlier = io.read("db/head")
+  expect values_in(load("db")) == [none, none, "2"]
+  expect commit_one("d") == 4 and saved_values() == [none, none, "2", "d"]
+  io.save("db/head", earlier)
+  expect load("db") fails Problem.stale_head
+}
+
 test "one run at a time" {
   _first = open("db")
   expect open("db") fails Problem.in_use
@@ -64,10 +100,11 @@ test "one run at a time" {
 // Leaves the store as a run does if it's killed after it renames its head, and before it syncs
 // that.
 fn commit_with_unsynced_head(value: Str) {
-  before = io.read("db/head")
+  (head_before, witness_before) = (io.read("db/head"), io.read("db/witness"))
   _ = commit_one(value)
   io.save("db/next", io.read("db/head"))
-  io.save("db/head", before)
+  io.save("db/head", head_before)
+  io.save("db/witness", witness_before)
   io.rename("db/next", "db/head", durable: false)
 }
 

@@ -1,6 +1,7 @@
 // These tests run the real main on a simulated machine.
 import server/scenarios {
-  CommandResult, becomes_true, kill, main_host, power_loss, run_command, start_command, write_file,
+  CommandResult, becomes_true, kill, main_host, power_loss, read_file_bytes, run_command,
+  start_command, wait, write_file,
 }
 
 fn with_tool(scene: fn()) { scenarios.run(main, autostart: false, scene) }
@@ -134,5 +135,42 @@ test "a store that's missing or damaged" with scenarios {
       exit_code: 3,
       stderr: "tsorder: db: the store is damaged: its head is corrupt\n",
     }
+  })
+}
+
+fn contents_of(name: Str) -> List<u8> { read_file_bytes("db/{name}") else panic("expected {name}") }
+
+fn store_files() -> List<List<u8>> {
+  ["head", "journal", "witness"].map(name => contents_of(name))
+}
+
+test "an earlier copy of the head is reported, however little came after it" with scenarios {
+  with_tool(() => {
+    process = start_command("run db")
+    process.type_text("a: begin\nb: begin\na: write x 1\n")
+    wait(1s)
+    names: List<Text> = each(["head"], ["head", "journal"])
+    earlier = names.map(name => contents_of(name))
+
+    // A number alone, a mark alone, a commit alone, or several saves.
+    for line in each("c: begin", "b: read y", "a: commit", "a: commit;b: read x;c: begin")
+        .split(';') {
+      process.type_text("{line}\n")
+      wait(1s)
+    }
+
+    if each(true, false) { kill() } else { power_loss() }
+    main_host().start()
+    for i, name in names { write_file("db/{name}", earlier[i]) }
+
+    damaged = store_files()
+    for command in ["show db", "run db"] {
+      expect run_command(command, input: "d: begin") == CommandResult {
+        exit_code: 3,
+        stderr: "tsorder: db: the store is damaged: its head is older than its last save\n",
+      }
+    }
+
+    expect store_files() == damaged
   })
 }

@@ -1,7 +1,7 @@
 // Runs random scripts through the real main, and judges what it prints by the spec's words. The
 // judge keeps flat lists of what happened, and calls none of the program's code.
 import random
-import server/scenarios { CommandResult, run_command }
+import server/scenarios { CommandResult, main_host, power_loss, run_command, start_command, wait }
 import ./main
 
 const names: List<Text> = ["a", "b", "c", "d", "e"]
@@ -157,18 +157,28 @@ fn random_script(edit rng: random.Rng, size: Int) -> List<(Text, Text)> {
   steps
 }
 
-fn Judge.run(edit self, steps: [(Text, Text)]) {
-  result = run_command("run db", input: steps.map(((name, step)) => "{name}: {step}").join("\n"))
-  expect result.exit_code == 0
+fn script_text(steps: [(Text, Text)]) -> Text {
+  steps.map(((name, step)) => "{name}: {step}\n").join("")
+}
 
-  var unanswered = Map<Text, List<Text>>()
+// Checks a whole run's output. Returns what a crash may leave before its first line and after each.
+fn Judge.hear_all(edit self, steps: [(Text, Text)], output: Str) -> List<Judge> {
+  var unanswered = Map<Text, List<Text>>(), crashes: List<Judge> = [self]
   for (name, step) in steps { unanswered.get_or_insert(name, []).push(step) }
-  for line in result.stdout.lines() {
+  for line in output.lines() {
     edit own = unanswered[line.cut(' ').0]
     if @hear(line, own) { _ = own.remove(0) }
+    crashes.push(Judge { ..self, open: Set(), waits_for: Map() })
   }
 
   expect unanswered.all((_, left) => left.is_empty()) and @open.is_empty()
+  crashes
+}
+
+fn Judge.run(edit self, steps: [(Text, Text)]) {
+  result = run_command("run db", input: script_text(steps))
+  expect result.exit_code == 0
+  _ = @hear_all(steps, result.stdout)
 }
 
 test "five sessions at once keep every rule, across restarts" (seed: u64) with scenarios {
@@ -179,5 +189,79 @@ test "five sessions at once keep every rule, across restarts" (seed: u64) with s
       judge.check_serial_order()
       expect run_command("show db x y z") == CommandResult { stdout: judge.chains() }
     }
+  })
+}
+
+// Types the steps a few at a time, and returns what was printed before the run ended.
+fn type_in_batches(steps: [(Text, Text)]) -> Text {
+  process = start_command("run db")
+  for batch in steps.chunks(6) {
+    process.type_text(script_text(batch))
+    wait(1s)
+  }
+
+  process.close_input()
+  _ = process.wait_for_exit(1h)
+  process.stdout()
+}
+
+// Runs the steps under each fault. The store has to be as it was at some line of a run with no
+// faults, no earlier than the last that was printed. It has to last, and the next run goes on from
+// it.
+fn check_recovery(steps: [(Text, Text)], next_steps: [(Text, Text)]) {
+  var judge = Judge {}
+  whole = run_command("run faultless", input: script_text(steps)).stdout
+  crashes = judge.hear_all(steps, whole)
+
+  expect run_command("run db") == CommandResult {}
+  printed = simulate(() => type_in_batches(steps))
+  expect whole.starts_with(printed)
+
+  shown = run_command("show db x y z")
+  power_loss()
+  main_host().start()
+  expect shown.exit_code == 0 and run_command("show db x y z") == shown
+
+  next = run_command("run db", input: script_text(next_steps))
+  expect next.exit_code == 0
+  last_number = number_in(next.stdout.words().list()[1]) - 1
+  judge = copy crashes[printed.lines().size..].first_where(it => {
+    it.last_number == last_number and it.chains() == shown.stdout
+  }) else panic("after printing\n{printed}the last number is {last_number}, with\n{shown.stdout}")
+
+  _ = judge.hear_all(next_steps, next.stdout)
+  judge.check_serial_order()
+  power_loss()
+  main_host().start()
+  expect run_command("show db x y z") == CommandResult { stdout: judge.chains() }
+}
+
+fn steps_of(lines: [Str]) -> List<(Text, Text)> {
+  lines.join("; ").split_text("; ").map(line => ("{line[..1]}", "{line[3..]}"))
+}
+
+test "whatever fails, reads, deletes, waits, aborts and refusals recover exactly" with scenarios {
+  scenarios.run(main.main, autostart: false, () => {
+    // Each line is one batch.
+    steps = steps_of([
+      "a: begin; b: begin; c: begin; d: begin; e: begin; a: write x lost",
+      // Only a mark is saved, on a read that finds nothing. Then e waits for c.
+      "d: read z; b: write y b; c: write y lost; e: read y; e: delete x; e: commit",
+      // Nothing is saved: c aborts, so that e waits for b, and a is refused.
+      "c: abort; a: write z lost; a: commit; b: write x b; b: read x; d: write x d",
+      // One commit sets another free, and a slow writer commits below the delete.
+      "b: commit; d: commit; a: begin; a: read x; a: write z lost; b: begin",
+      // The end of the script sets b free, and it commits.
+      "b: read z; b: write z b; b: commit",
+    ])
+    check_recovery(steps, steps_of(["a: begin; a: read x; a: read y; a: write z a; a: commit"]))
+  })
+}
+
+test "whatever fails, a random script recovers exactly" (seed: u64) with scenarios {
+  scenarios.run(main.main, autostart: false, () => {
+    var rng = random.new(seed)
+    steps = random_script(edit rng, 36)
+    check_recovery(steps, random_script(edit rng, 20))
   })
 }

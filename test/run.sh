@@ -9,3 +9,15 @@ code=0
 echo nonsense | "$PROGRAM" run db 2> err || code=$?
 test "$code" = 1
 grep -q 'line 1' err
+
+# An earlier copy of the head is reported, and the journal is left as it is.
+cp db/head earlier
+printf 'a: begin\na: write x 2\na: commit\n' | "$PROGRAM" run db > out
+cp earlier db/head
+cp db/journal journal
+code=0
+echo 'a: begin' | "$PROGRAM" run db > out 2> err || code=$?
+test "$code" = 3
+test ! -s out
+grep -q 'its head is older' err
+cmp journal db/journal

@@ -1,4 +1,6 @@
 fn with_committed(writers: [Number]) -> Chain {
+  require not writers.has(0) and Set.of(writers).size == writers.size
+
   var chain = Chain.new()
   for writer in writers {
     expect chain.write(writer, "v{writer}") is none

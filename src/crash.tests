@@ -101,7 +101,10 @@ test "two commands at once act as if one ran after the other" with scenarios {
 
 test "a show that's overtaken by a whole run doesn't take that for damage" with scenarios {
   scenarios.run(main.main, autostart: false, () => {
-    expect run_command("run db", input: batches[0]).exit_code == 0
+    if each(false, true) {
+      expect run_command("run db", input: batches[0]).exit_code == 0
+    }
+
     before = run_command("show db")
     operation = each(1..=40)
     (shown, overtaking) = sim.pause_at_file_operation(

@@ -50,6 +50,13 @@ test "a file that's changed or cut at any byte is reported, and left as it is" {
   }
 }
 
+test "a journal that breaks the rules is reported, even if its checksum is right" {
+  var (journal, _) = open("db")
+  impossible = each(Change.wrote("x", 1, "under a read"), :wrote("y", 3, "with no number"))
+  journal.save([:read("x", 2), impossible], 2)
+  expect load("db") fails Problem.bad_journal
+}
+
 test "a lost file isn't taken for an empty store" {
   _ = commit_one("a")
   (name, expected) = each(("head", Problem.missing_head), ("journal", Problem.short_journal))

@@ -81,6 +81,47 @@ test "a mistake stops the script, after printing what came before it" with scena
   })
 }
 
+test "a mistake keeps earlier commits, drops open transactions and runs no waiting line"
+    with scenarios {
+  with_tool(() => {
+    result = run(
+      "a: begin;a: write x 1;a: commit;b: begin;b: write x 2;c: begin;c: write y 3;c: read x;c: commit;oops"
+    )
+    expect result.exit_code == 1 and result.stdout.ends_with("c #3 waits for #2 to read x\n")
+    expect run_command("show db").stdout == "x\n  #0 nothing\n  #1 \"1\"\n"
+    expect run("d: begin").stdout.starts_with("d #4 begins")
+  })
+}
+
+test "show goes in byte order, and leaves out a key that only an abort touched" with scenarios {
+  with_tool(() => {
+    result = run("a: begin;a: read é;a: read b;a: read C;a: write gone 1;a: abort;show")
+    chains =
+      "C\n  #0 nothing, read by #1\nb\n  #0 nothing, read by #1\né\n  #0 nothing, read by #1\n"
+    expect result.stdout.ends_with("a #1 aborts\n{chains}")
+    expect run_command("show db").stdout == chains
+  })
+}
+
+test "a value comes back after a restart, and can't be mistaken for anything else" with scenarios {
+  with_tool(() => {
+    (value, quoted) = each(
+      ("nothing", `"nothing"`),
+      (`1", read by #9 \`, `"1\", read by #9 \\"`),
+      ("é\t: #", `"é\t: #"`),
+    )
+    expect run("a: begin;a: write x {value};a: commit").exit_code == 0
+    expect run("a: begin;a: read x").stdout.lines()[1] == "a #2 reads x = {quoted} from #1"
+  })
+}
+
+test "wrong arguments" with scenarios {
+  with_tool(() => {
+    result = run_command(each("run", "repair db", "run db script more"))
+    expect result.exit_code == 2 and result.stdout == ""
+  })
+}
+
 test "a script that can't be read" with scenarios {
   with_tool(() => {
     expect run_command("run db x")

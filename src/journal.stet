@@ -59,16 +59,8 @@ pub fn open(folder: Path) -> (Journal, Store) {
   save_head(folder, head)
   var appender = io.open_appender("{folder}/journal")
   appender.cut_to(head.journal_size)
-  (
-    Journal {
-      folder,
-      head,
-      appender,
-      witness: witness.create(folder, head.progress()),
-      _lock: lock,
-    },
-    store,
-  )
+  created = witness.create(folder, head.progress())
+  (Journal { folder, head, appender, witness: created, _lock: lock }, store)
 }
 
 // Restores the store as of its latest save, changing nothing. It needs no lock, since a run only

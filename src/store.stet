@@ -125,6 +125,7 @@ pub proof fn versions_are_serial(store: Store, key: Text, version: Version, poin
 
   claim version.value == store.history.value_after(point, key)
 
+  // No write to the key was committed between this version and that point.
   serial.value_carries_over(store.history, key, version.writer, point)
 }
 
@@ -149,6 +150,11 @@ pub fn Store.restore(edit self, take change: Change) -> Bool {
   claim @open.is_empty() and @last_number == old @last_number and @unsaved == old @unsaved
   claim if result and old change is :wrote(key, writer, value) {
     identical(@history, (old @history).with_write(writer, key, value).with_commit(writer))
+  }
+
+  // It makes up no read that wasn't saved.
+  claim every read in @history.reads.keys() {
+    (old @history).reads.has(read) or old change == :read(read.key, read.reader)
   }
 
   match take change {

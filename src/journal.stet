@@ -79,7 +79,7 @@ pub fn load(folder: Path) -> Store {
 // failure, the journal has to be opened again.
 pub fn Journal.save(edit self, changes: [Change], last_number: Number) {
   spec encoded = changes.flat_map(change => bytes.written(change))
-  claim before io.Appender.add(_, data) { data == encoded }
+  claim before io.Appender.add(_, data) { data == encoded and io.Appender.add never called }
 
   // The new head counts all of the changes, and they're on the disk before it is.
   claim before save_head(_, head) {

@@ -9,6 +9,8 @@
   exception, and a version remembers only its highest reader.
 - **May old versions be dropped?** The spec has chains restored and never mentions pruning, so every
   committed version is kept.
+- **Do rules 5 to 7 have to outlast putting back an earlier copy of the whole folder?** Here they
+  don't. Nothing in the folder could show it, so that would take a record kept somewhere else.
 
 ## Rules that must always hold
 1. Committed results are those of running the transactions one at a time, in number order.

@@ -67,9 +67,10 @@ the last number given, and the size and checksum of the part of the journal that
 STORE/witness is written after the head, and says how far it went, so that an earlier head isn't taken
 for the latest. A batch of lines is saved first and printed afterward.
 
-Back up and restore the whole folder, between runs. Nothing can tell that it's an earlier copy, so the
-numbers since then are given again. The same goes for an earlier head if the witness is also earlier,
-missing or garbled. A store from before there were witnesses gets one at its next run.
+Back up and restore the whole folder, between runs. An earlier copy of all of it can't be detected: it
+opens with its shorter history, and the numbers since then are given again. The same goes for an earlier
+head if the witness is also earlier, missing or garbled. A store from before there were witnesses gets
+one at its next run.
 
 Nothing is pruned, the whole store is held in memory, and each command replays the journal. A million
 small transactions took 3 s, 190 MB of memory and 42 MB of disk, and `show` then took 2 s. Slipping
@@ -78,22 +79,42 @@ one key in reverse order took 12 s, and 17 s to restore.
 
 ## What's proved
 Of the store in memory, for any sequence of calls:
-- A read gives the transaction's own write, or else the committed version with the highest lower
-  number. That answer stays right: the version never changes, and no other ever lands between it and
-  the reader. This is what makes the results those of running in number order.
-- A write is refused exactly when a higher number has read the version it would follow.
+- Results are those of running the committed transactions one at a time, in number order. A read gives
+  the transaction's own last write, or else the value that such a run would have reached just before
+  it, whatever commits later. Each key's committed versions hold what that run would have left.
+  src/serial.stet defines the run.
+- A write is refused exactly when a higher number has really read the version it would follow, or such
+  a read was restored. A refusal leaves none of its transaction's writes.
 - A read waits exactly when its version is another's and unfinished, and only for a lower number.
 - A commit keeps all of its transaction's writes, and an abort leaves none. No committed version is
   ever changed or dropped.
+- No step ends another transaction, or changes its unfinished values.
 - Each transaction gets a higher number than any that the store has given or was started with.
 
-Of saving: a batch is printed only after its save has succeeded, and a save syncs the journal before
-it replaces the head.
+Of saving:
+- A commit lists all of its writes to be saved, and nothing else lists a write. A read is listed when it
+  raises a committed version's highest reader.
+- A run prints a batch only after everything on that list has been saved, with the last number given.
+  It prints nothing after a failed save.
+- A save adds exactly those changes to the journal and syncs it, then replaces the head with one whose
+  size covers them, and only then writes the witness.
+- A head that's behind what was read from the witness is never accepted. `show` syncs the folder after
+  it reads the head. A run saves its head and cuts its journal only once the store has been restored.
+
+The proofs about saving are about which calls are made, with what, and in what order. They don't model
+a crash or say what the files hold afterward.
 
 ## What's only tested
-- Parsing, resuming sessions, the printed text, and which changes are saved and restored. Random
-  scripts of five sessions are judged against a serial run and the spec's rules, across restarts.
-- That printed commits survive whole and numbers aren't reused. A simulation tries kills, power cuts
-  and disk failures at the file operations, and a script kills the built program.
-- That damage is reported. Checksums are compared on every load, and a test changes and cuts each
-  byte of both files.
+- Parsing, passing each line to the store, resuming sessions and the printed text. Random scripts of
+  five sessions are judged against a serial run and the spec's rules, across restarts.
+- That the files read back as the same chains, that printed commits and reads survive, and that numbers
+  aren't reused. Simulations try kills, power cuts and disk failures at the file operations, under
+  scripts that read, write, delete, wait, abort and are refused. The store has to come back as it was at
+  the last printed line or a later one. A script kills the built program during the same kinds of step.
+- That one run has a store at a time, and that `show` is right during a run.
+- That damage is reported. Tests change and cut each byte of each file, remove files, and put back
+  earlier heads. The witness's own bytes, and its sync, are only tested.
+
+## What's checked at run time
+Every load compares the checksums, and replays the journal under the store's rules. Every read, write,
+commit and abort checks that its transaction is open.

@@ -1,7 +1,17 @@
 // What the real main does when other programs move, replace or share the files in its folder.
 import io
-import server/scenarios { CommandResult, main_host, run_command, start_command, wait }
+import sim
+import server/scenarios {
+  CommandResult, main_host, read_file_bytes, remove_file, run_command, start_command, wait,
+  write_file,
+}
 import ./main
+
+const file_names: List<Text> = ["head", "journal", "witness"]
+
+fn files_in(store: Str) -> List<List<u8>?> {
+  file_names.map(name => read_file_bytes("{store}/{name}"))
+}
 
 fn with_tool(scene: fn()) { scenarios.run(main.main, autostart: false, scene) }
 
@@ -29,5 +39,91 @@ test "a run that's left open doesn't spoil the store that takes its place" with 
     expect run_command("show db") == CommandResult { stdout: "other\n  #0 nothing\n  #1 \"1\"\n" }
     expect run_command("show moved") == CommandResult { stdout: "x\n  #0 nothing\n  #1 \"1\"\n" }
     expect exit_code == 3
+  })
+}
+
+// Puts the store "other" in the place of "db", which becomes "moved".
+fn swap_stores() {
+  move_folder("db", "moved")
+  move_folder("other", "db")
+}
+
+// Its batches save a number alone, a mark alone, a commit and another number.
+fn run_in_batches() -> CommandResult {
+  process = start_command("run db")
+  for batch in ["b: begin\n", "b: read x\n", "b: write new 1\nb: commit\n", "c: begin\n"] {
+    process.type_text(batch)
+    wait(1s)
+  }
+
+  process.close_input()
+  exit_code = process.wait_for_exit(1m) else panic("expected it to end")
+  CommandResult { exit_code, stdout: process.stdout() }
+}
+
+const operation_limit = 150
+
+test "whenever its folder is swapped, a run keeps to one store and leaves the other alone"
+    with scenarios {
+  with_tool(() => {
+    commit_to("db", "x")
+    commit_to("other", "longer")
+    (first, second) = (files_in("db"), files_in("other"))
+    operation = each(1..=operation_limit)
+    (result, swap) =
+      sim.pause_at_file_operation(operation, 1m, () => run_in_batches(), _ => swap_stores())
+
+    if operation == operation_limit { expect swap is none }  // So no operation was left out.
+    if swap is none { swap_stores() }
+
+    is_first_used = files_in("db") == second
+    expect is_first_used or files_in("moved") == first
+
+    // The one that it used is sound, and has what was printed.
+    used = if is_first_used { "moved" } else { "db" }
+    next = run_command("run {used}", input: "d: begin\nd: read new\n")
+    expect next.exit_code == 0 and not result.stdout.contains(next.stdout.words().list()[1])
+    if result.stdout.contains("commits") { expect next.stdout.contains("new = \"1\" from #2") }
+    expect result.exit_code == if result.stdout.contains("c #3 begins") { 0 } else { 3 }
+  })
+}
+
+test "whenever its folder is swapped, show prints one store or the other" with scenarios {
+  with_tool(() => {
+    commit_to("db", "x")
+    commit_to("other", "y")
+    answers = [run_command("show db"), run_command("show other")]
+    operation = each(1..=40)
+    (shown, swap) =
+      sim.pause_at_file_operation(operation, 1m, () => run_command("show db"), _ => swap_stores())
+
+    if operation == 40 { expect swap is none }
+    expect answers.has(shown)
+  })
+}
+
+test "a run stops if its files are replaced or removed, and leaves what it finds" with scenarios {
+  with_tool(() => {
+    commit_to("db", "x")
+    commit_to("other", "longer")
+    replacement = each(files_in("db"), files_in("other"), [none, none, none])
+    process = start_command("run db")
+    process.type_text(writing("y") + "b: begin\nb: write z 1\n")
+    wait(1s)
+    printed = process.stdout()
+
+    for i, name in file_names {
+      if replacement[i] is some(contents) {
+        write_file("db/{name}", contents)
+      } else {
+        remove_file("db/{name}")
+      }
+    }
+
+    process.type_text(each("c: begin\n", "b: read x\n", "b: commit\n"))
+    process.close_input()
+    exit_code = process.wait_for_exit(1m)
+    expect files_in("db") == replacement
+    expect exit_code == 3 and process.stdout() == printed
   })
 }

@@ -95,6 +95,9 @@ pub fn Journal.save(edit self, changes: [Change], last_number: Number) {
     Witness.note returned _ or (changes.is_empty() and last_number == old @head.last_number)
   }
 
+  // It only writes to what it has open. By now, a path may lead to some other store.
+  claim never uses files except [files.read, io.Folder.save, io.Appender.add, io.Appender.sync, io.File.write_at, io.File.sync]
+
   if changes.is_empty() and last_number == @head.last_number { return }
 
   var added = List<u8>()

@@ -22,6 +22,7 @@
 6. No number is given twice, even after a restart.
 7. A damaged store is reported, and never taken for a shorter history. That includes an earlier copy
    of its head, with or without its journal, as long as its witness is left.
+8. A run changes no store but the one that it opened.
 
 ## Other rules
 - After a refusal, the session's steps are printed as skipped until its `commit`, `abort` or `begin`.
@@ -36,4 +37,5 @@
   `#`. A value is trimmed, can't be empty, and is printed as a JSON string.
 - `show` with no keys goes in byte order, and leaves out keys that have no version and were never read.
 - A witness that's missing or garbled isn't damage, and the next run replaces it.
+- STORE may be a symbolic link, but the files in it may not.
 - A damaged store is left as it is. There's no command to repair one.

@@ -58,8 +58,8 @@ remembered like any other.
 | `# …` | Nothing |
 
 The exit code is 1 for a mistake in the script, 2 for wrong arguments or a script that can't be
-read, 3 if the store is missing, in use, damaged or can't be saved, and 4 if output was lost.
-Refusals and aborts aren't errors.
+read, 3 if the store is missing, in use, replaced, damaged or can't be saved, and 4 if output was
+lost. Refusals and aborts aren't errors.
 
 ## Files and size
 STORE/journal has every committed write and every rise in a version's highest reader. STORE/head has
@@ -71,6 +71,9 @@ Back up and restore the whole folder, between runs. An earlier copy of all of it
 opens with its shorter history, and the numbers since then are given again. The same goes for an earlier
 head if the witness is also earlier, missing or garbled. A store from before there were witnesses gets
 one at its next run.
+
+A run whose store is moved, removed or replaced stops at its next save, and leaves the new one alone.
+But copying files into the folder just as a run is starting or saving can still damage the store.
 
 Nothing is pruned, the whole store is held in memory, and each command replays the journal. A million
 small transactions took 3 s, 190 MB of memory and 42 MB of disk, and `show` then took 2 s. Slipping
@@ -98,6 +101,7 @@ Of saving:
   It prints nothing after a failed save.
 - A save adds exactly those changes to the journal and syncs it, then replaces the head with one whose
   size covers them, and only then writes the witness.
+- A save writes only through the folder and files that the run has open.
 - A head that's behind what was read from the witness is never accepted. `show` syncs the folder after
   it reads the head. A run saves its head and cuts its journal only once the store has been restored.
 
@@ -112,6 +116,7 @@ a crash or say what the files hold afterward.
   scripts that read, write, delete, wait, abort and are refused. The store has to come back as it was at
   the last printed line or a later one. A script kills the built program during the same kinds of step.
 - That one run has a store at a time, and that `show` is right during a run.
+- That a command keeps to one store if another takes its name, and that a run then stops.
 - That damage is reported. Tests change and cut each byte of each file, remove files, and put back
   earlier heads. The witness's own bytes, and its sync, are only tested.
 

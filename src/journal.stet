@@ -4,6 +4,9 @@
 // and is replaced atomically once that much has been synced. So whatever a crash leaves past that
 // point is ignored, and anything wrong before it is damage, even at the very end. `witness` is
 // written after the head, and tells if an earlier one has been put back.
+//
+// A command opens the folder once and reaches each file through that, so it can't mix up two stores
+// if one takes the other's name.
 import bytes { Bytes }
 import crc
 import io
@@ -19,9 +22,15 @@ fn Head.progress(self) -> Progress {
   Progress { last_number: @last_number, journal_size: @journal_size }
 }
 
+fn Head.file_contents(self) -> List<u8> {
+  body = bytes.encode(self)
+  concat([crc.crc32c(0, body).le_bytes(), body])
+}
+
 pub table Problem | message: Str {
   no_store        | "there's no store here"
   in_use          | "another run is using this store"
+  replaced        | "the store was moved, removed or replaced during this run"
   missing_head    | "the store is damaged: its head is missing"
   bad_head        | "the store is damaged: its head is corrupt"
   stale_head      | "the store is damaged: its head is older than its last save"
@@ -31,7 +40,8 @@ pub table Problem | message: Str {
 
 // A store's files, open for one run to add to.
 pub unique type Journal {
-  folder: Path,
+  path: Path,
+  folder: io.Folder,
   head: Head,
   appender: io.Appender,
   witness: Witness,
@@ -39,7 +49,7 @@ pub unique type Journal {
 }
 
 // Restores the store in this folder, or makes an empty one there.
-pub fn open(folder: Path) -> (Journal, Store) {
+pub fn open(path: Path) -> (Journal, Store) {
   // A damaged store is left as it is, and a sound one loses only what its head doesn't count.
   claim before save_head(_, saved) { restore(head: saved) returned _ }
   claim before io.Appender.cut_to(_, size) {
@@ -49,29 +59,34 @@ pub fn open(folder: Path) -> (Journal, Store) {
   claim before witness.create(_, noted) { has_saved(noted) }
   claim if succeeds { witness.create returned _ }
 
-  io.make_folders(folder)
-  lock = io.lock("{folder}/", 0s) catch io.Error { reason: :busy, .. } { fail Problem.in_use }
+  io.make_folders(path)
+  folder = io.Folder.open_to_edit(path)
+  lock = folder.lock(0s) catch io.Error { reason: :busy, .. } { fail Problem.in_use }
   head = read_head(folder) else Head {}
   store = restore(folder, head)
 
   // A new store needs its head before its journal. An old one's head may have been left unsynced by
   // a kill, and has to last before anything is printed from it.
   save_head(folder, head)
-  var appender = io.open_appender("{folder}/journal")
+  var appender = folder.open_appender("journal")
   appender.cut_to(head.journal_size)
   created = witness.create(folder, head.progress())
-  (Journal { folder, head, appender, witness: created, _lock: lock }, store)
+  (Journal { path, folder, head, appender, witness: created, _lock: lock }, store)
 }
 
 // Restores the store as of its latest save, changing nothing. It needs no lock, since a run only
 // writes past the part of the journal that counts.
-pub fn load(folder: Path) -> Store {
+pub fn load(path: Path) -> Store {
   claim if succeeds {
-    after read_head returned _ { io.sync(folder) returned _ }
+    after read_head(folder) returned _ { io.Folder.sync(folder, "") returned _ }
+  }
+
+  folder = io.Folder.open_to_read(path) catch io.Error { reason: :missing, .. } {
+    fail Problem.no_store
   }
 
   head = read_head(folder) else fail Problem.no_store
-  io.sync(folder)  // The head may be so new that a power cut could still take it back.
+  folder.sync()  // The head may be so new that a power cut could still take it back.
   restore(folder, head)
 }
 
@@ -96,9 +111,17 @@ pub fn Journal.save(edit self, changes: [Change], last_number: Number) {
   }
 
   // It only writes to what it has open. By now, a path may lead to some other store.
-  claim never uses files except [files.read, io.Folder.save, io.Appender.add, io.Appender.sync, io.File.write_at, io.File.sync]
+  claim never uses files except [
+    files.read,
+    io.Folder.save,
+    io.Appender.add,
+    io.Appender.sync,
+    io.File.write_at,
+    io.File.sync,
+  ]
 
   if changes.is_empty() and last_number == @head.last_number { return }
+  if not @is_in_place() { fail Problem.replaced }
 
   var added = List<u8>()
   for change in changes { bytes.encode_to(change, edit added) }
@@ -118,21 +141,29 @@ pub fn Journal.save(edit self, changes: [Change], last_number: Number) {
   @witness.note(head.progress())
 }
 
+// Whether the path still leads to this folder, and the head there is still this run's. The lock
+// keeps out other runs, but not whoever moves the store or copies a backup over it.
+fn Journal.is_in_place(self) -> Bool {
+  named = io.stat(@path) else return false
+  opened = @folder.stat() else return false
+  saved = @folder.read("head") catch io.Error { reason: :missing, .. } { return false }
+  named.is_same_file(opened) and saved == @head.file_contents()
+}
+
 spec fn has_saved(progress: Progress) -> Bool {
   any save_head(_, head) returned _ {
     head.last_number == progress.last_number and head.journal_size == progress.journal_size
   }
 }
 
-fn save_head(folder: Path, head: Head) {
-  claim if succeeds { io.save(durable: true) returned _ }
+fn save_head(folder: io.Folder, head: Head) {
+  claim if succeeds { io.Folder.save(durable: true) returned _ }
 
-  body = bytes.encode(head)
-  io.save("{folder}/head", concat([crc.crc32c(0, body).le_bytes(), body]))
+  folder.save("head", head.file_contents())
 }
 
 // Returns none if the folder has no store.
-fn read_head(folder: Path) -> Head? {
+fn read_head(folder: io.Folder) -> Head? {
   // A head that falls short of the witness is never accepted, and nor is the lack of one.
   claim if succeeds {
     any witness.read(_) returned found {
@@ -147,8 +178,8 @@ fn read_head(folder: Path) -> Head? {
   // A run saves the head before it makes the journal or writes the witness. So looking at the head
   // last is right even during a run.
   witnessed = witness.read(folder)
-  has_journal = io.exists("{folder}/journal")
-  saved = io.read("{folder}/head") catch io.Error { reason: :missing, .. } {
+  has_journal = folder.exists("journal")
+  saved = folder.read("head") catch io.Error { reason: :missing, .. } {
     if has_journal or witnessed is not none { fail Problem.missing_head }
     return none
   }
@@ -160,13 +191,13 @@ fn read_head(folder: Path) -> Head? {
   head
 }
 
-fn restore(folder: Path, head: Head) -> Store {
+fn restore(folder: io.Folder, head: Head) -> Store {
   claim if succeeds { result.last_number >= head.last_number }
 
   var store = Store.new(head.last_number), at = 0
   if head.journal_size == 0 { return store }
 
-  file = io.open("{folder}/journal") catch io.Error { reason: :missing, .. } {
+  file = folder.open("journal") catch io.Error { reason: :missing, .. } {
     fail Problem.short_journal
   }
 

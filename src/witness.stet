@@ -17,9 +17,9 @@ pub fn Progress.is_behind(self, other: Progress) -> Bool {
 pub unique type Witness { file: io.File }
 
 // Replaces the file as a whole, since a failed sync may have spoiled the old one for good.
-pub fn create(folder: Path, progress: Progress) -> Witness {
-  io.save("{folder}/witness", encode(progress))
-  Witness { file: io.open_to_write("{folder}/witness", create: false) }
+pub fn create(folder: io.Folder, progress: Progress) -> Witness {
+  folder.save("witness", encode(progress))
+  Witness { file: folder.open_to_write("witness", create: false) }
 }
 
 // Writes in place, which is much cheaper than replacing the file for each batch.
@@ -30,8 +30,8 @@ pub fn Witness.note(self, progress: Progress) {
 
 // Returns none if the file is missing or garbled. That isn't taken for damage: it holds no history,
 // older stores have none, and a power cut or a reader can catch it in the middle of a write.
-pub fn read(folder: Path) -> Progress? {
-  saved = io.read("{folder}/witness") catch io.Error { reason: :missing, .. } { return none }
+pub fn read(folder: io.Folder) -> Progress? {
+  saved = folder.read("witness") catch io.Error { reason: :missing, .. } { return none }
   progress = Progress {
     last_number: try Number.of(try Int.of(try saved.le64(0))),
     journal_size: try Size.of(try Int.of(try saved.le64(8))),

@@ -1,4 +1,5 @@
 // What the real main does when other programs move, replace or share the files in its folder.
+import file_details
 import io
 import sim
 import server/scenarios {
@@ -125,5 +126,30 @@ test "a run stops if its files are replaced or removed, and leaves what it finds
     exit_code = process.wait_for_exit(1m)
     expect files_in("db") == replacement
     expect exit_code == 3 and process.stdout() == printed
+  })
+}
+
+// Copies a store as `cp -al` does, so that each file has two names.
+fn link_store(from: Str, to: Str) {
+  main_host().run_function(() => {
+    {
+      io.make_folders("./{to}")
+      for name in file_names {
+        file_details.make_hard_link("./{from}/{name}", "./{to}/{name}")
+      }
+    } catch e {
+      panic("{e}")
+    }
+  })
+}
+
+test "opening a backup made of hard links doesn't cut the original's journal" with scenarios {
+  with_tool(() => {
+    commit_to("db", "x")
+    link_store("db", "backup")
+    commit_to("db", "y")
+
+    expect run_command("run backup") == CommandResult {}
+    expect run_command("show db y") == CommandResult { stdout: "y\n  #0 nothing\n  #2 \"1\"\n" }
   })
 }

@@ -3,15 +3,21 @@ import file_details
 import io
 import sim
 import server/scenarios {
-  CommandResult, main_host, read_file_bytes, remove_file, run_command, start_command, wait,
-  write_file,
+  CommandResult, main_host, power_loss, remove_file, run_command, start_command, wait, write_file,
 }
 import ./main
 
 const file_names: List<Text> = ["head", "journal", "witness"]
 
+// It opens each file, since `read_file_bytes` finds a linked one under only one of its names.
 fn files_in(store: Str) -> List<List<u8>?> {
-  file_names.map(name => read_file_bytes("{store}/{name}"))
+  main_host().run_function(() => file_names.map(name => contents_of("./{store}/{name}")))
+}
+
+fn contents_of(path: Path) -> List<u8>? {
+  io.read(path) catch e {
+    return if e.reason is :missing { none } else { panic("{e}") }
+  }
 }
 
 fn with_tool(scene: fn()) { scenarios.run(main.main, autostart: false, scene) }
@@ -137,6 +143,8 @@ fn link_store(from: Str, to: Str) {
       for name in file_names {
         file_details.make_hard_link("./{from}/{name}", "./{to}/{name}")
       }
+
+      io.sync("./{to}")
     } catch e {
       panic("{e}")
     }
@@ -151,5 +159,55 @@ test "opening a backup made of hard links doesn't cut the original's journal" wi
 
     expect run_command("run backup") == CommandResult {}
     expect run_command("show db y") == CommandResult { stdout: "y\n  #0 nothing\n  #2 \"1\"\n" }
+  })
+}
+
+type StoreIndex = Int where 0 <= it < 3
+
+test "stores that are linked copies of each other go their own ways" (
+  steps: [(StoreIndex, StoreIndex); 8],
+) with scenarios {
+  with_tool(() => {
+    commit_to("0", "first")
+    var keys: List<List<Text>> = [["first"]]
+
+    // Each step commits to one store. If another isn't there yet, it starts as a copy of that one.
+    for i, (chosen, other) in steps {
+      store = chosen % keys.size
+      if other == keys.size {
+        link_store("{store}", "{other}")
+        keys.push(keys[store])
+      }
+
+      before = List.filled_by(keys.size, it => files_in("{it}"))
+      commit_to("{store}", "key{i}")
+      keys[store].push("key{i}")
+      for it, expected in keys {
+        expect it == store or files_in("{it}") == before[it]
+        expect keys_in("{it}") == expected
+      }
+    }
+  })
+}
+
+fn keys_in(store: Str) -> List<Text> {
+  shown = run_command("show {store}")
+  expect shown.exit_code == 0
+  shown.stdout.lines().filter(line => not line.starts_with(" ")).map(line => "{line}")
+}
+
+test "whatever fails in a run on a linked copy, neither store loses anything" with scenarios {
+  with_tool(() => {
+    commit_to("db", "x")
+    link_store("db", "copy")
+    before = files_in("db")
+    printed = simulate(() => run_command("run copy", input: writing("y")).stdout)
+
+    commit_to("copy", "z")
+    power_loss()
+    main_host().start()
+    expect files_in("db") == before
+    keys = keys_in("copy")
+    expect keys == ["x", "y", "z"] or (keys == ["x", "z"] and not printed.contains("commits"))
   })
 }

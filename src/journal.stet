@@ -9,6 +9,7 @@
 // if one takes the other's name.
 import bytes { Bytes }
 import crc
+import file_details
 import io
 import ./chain { Number }
 import ./store { Change, Store }
@@ -68,10 +69,19 @@ pub fn open(path: Path) -> (Journal, Store) {
   // A new store needs its head before its journal. An old one's head may have been left unsynced by
   // a kill, and has to last before anything is printed from it.
   save_head(folder, head)
+  unshare_journal(folder)
   var appender = folder.open_appender("journal")
   appender.cut_to(head.journal_size)
   created = witness.create(folder, head.progress())
   (Journal { path, folder, head, appender, witness: created, _lock: lock }, store)
+}
+
+// A copy that's made of hard links shares its files with the original. Opening a store replaces the
+// other two, but the journal is cut and added to in place, so it has to be this store's alone.
+fn unshare_journal(folder: io.Folder) {
+  if file_details.metadata_in(folder, "journal") is some(journal) and journal.links > 1 {
+    folder.copy_file("journal", "journal")
+  }
 }
 
 // Restores the store as of its latest save, changing nothing. It needs no lock, since a run only

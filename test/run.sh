@@ -21,3 +21,12 @@ test "$code" = 3
 test ! -s out
 grep -q 'its head is older' err
 cmp journal db/journal
+
+# A copy made of hard links goes its own way.
+printf 'a: begin\na: write x 1\na: commit\n' | "$PROGRAM" run original > out
+mkdir linked
+ln original/* linked
+printf 'a: begin\na: write x 2\na: commit\n' | "$PROGRAM" run original > out
+"$PROGRAM" run linked < /dev/null
+test "$("$PROGRAM" show original | tail -n 1)" = '  #2 "2"'
+test "$("$PROGRAM" show linked | tail -n 1)" = '  #1 "1"'

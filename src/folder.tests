@@ -211,3 +211,15 @@ test "whatever fails in a run on a linked copy, neither store loses anything" wi
     expect keys == ["x", "y", "z"] or (keys == ["x", "z"] and not printed.contains("commits"))
   })
 }
+
+test "a file of the user's that's called witness isn't overwritten" with scenarios {
+  with_tool(() => {
+    write_file("case/witness", "I saw it all.\n")
+    result = run_command("run case", input: writing("x"))
+    expect files_in("case") == [none, none, copy "I saw it all.\n".bytes]
+    expect result == CommandResult {
+      exit_code: 3,
+      stderr: "tsorder: case: the store is damaged: its head is missing\n",
+    }
+  })
+}

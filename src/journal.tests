@@ -124,3 +124,23 @@ test "what was restored from an unsynced head survives a power cut" {
   Disk.restart(each(0..10))
   expect values_in(load("db")) == [none, "a", "b"]
 }
+
+test "a new store overwrites nothing that was in its folder" (contents: List<u8>) {
+  // The names come from a real store, so that a file that's added later is covered too.
+  _ = commit_one("a")
+  taken = io.list_names("db")
+  name = each(taken + ["notes"])
+  io.make_folders("mine")
+  io.save("mine/{name}", contents)
+
+  is_refused = {
+    _ = open("mine")
+    false
+  } catch Problem(_) {
+    true
+  }
+
+  expect io.read("mine/{name}") == contents
+  expect is_refused == taken.has(name)
+  if is_refused { expect io.list_names("mine") == [name] }
+}

@@ -36,6 +36,8 @@
 - A script is UTF-8. Names and keys are single words, and a name has no colon and doesn't start with
   `#`. A value is trimmed, can't be empty, and is printed as a JSON string.
 - `show` with no keys goes in byte order, and leaves out keys that have no version and were never read.
-- A witness that's missing or garbled isn't damage, and the next run replaces it.
+- Beside a sound head, a witness that's missing or garbled isn't damage, and the next run replaces it.
+- A new store may share a folder with other files. If one is called `head`, `journal` or `witness`,
+  the folder counts as a damaged store.
 - STORE may be a symbolic link, but the files in it may not.
 - A damaged store is left as it is. There's no command to repair one.

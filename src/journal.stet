@@ -188,9 +188,9 @@ fn read_head(folder: io.Folder) -> Head? {
   // A run saves the head before it makes the journal or writes the witness. So looking at the head
   // last is right even during a run.
   witnessed = witness.read(folder)
-  has_journal = folder.exists("journal")
+  has_other_files = folder.exists("journal") or folder.exists("witness")
   saved = folder.read("head") catch io.Error { reason: :missing, .. } {
-    if has_journal or witnessed is not none { fail Problem.missing_head }
+    if has_other_files or witnessed is not none { fail Problem.missing_head }
     return none
   }
 

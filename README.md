@@ -102,8 +102,10 @@ Of saving:
 - A save adds exactly those changes to the journal and syncs it, then replaces the head with one whose
   size covers them, and only then writes the witness.
 - A save writes only through the folder and files that the run has open.
-- A head that's behind what was read from the witness is never accepted. `show` syncs the folder after
-  it reads the head. A run saves its head and cuts its journal only once the store has been restored.
+- A head that's behind what was read from the witness is never accepted. Both commands restore only
+  from an accepted head, and a run's numbers go on from it.
+- `show` syncs the folder after it reads the head. A run saves its head and cuts its journal only once
+  the store has been restored.
 
 The proofs about saving are about which calls are made, with what, and in what order. They don't model
 a crash or say what the files hold afterward.

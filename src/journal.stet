@@ -51,6 +51,15 @@ pub unique type Journal {
 
 // Restores the store in this folder, or makes an empty one there.
 pub fn open(path: Path) -> (Journal, Store) {
+  // It goes by the head that was accepted, and numbers go on from there.
+  claim before restore(_, used) {
+    any read_head(_) returned found { used == (found else Head {}) }
+  }
+
+  claim if succeeds {
+    any read_head(_) returned found { result.1.last_number >= (found else Head {}).last_number }
+  }
+
   // A damaged store is left as it is, and a sound one loses only what its head doesn't count.
   claim before save_head(_, saved) { restore(head: saved) returned _ }
   claim before io.Appender.cut_to(_, size) {
@@ -87,6 +96,11 @@ fn unshare_journal(folder: io.Folder) {
 // Restores the store as of its latest save, changing nothing. It needs no lock, since a run only
 // writes past the part of the journal that counts.
 pub fn load(path: Path) -> Store {
+  claim before restore(_, used) {
+    any read_head(_) returned found { found == used }
+  }
+
+  claim if succeeds { restore returned _ }
   claim if succeeds {
     after read_head(folder) returned _ { io.Folder.sync(folder, "") returned _ }
   }
@@ -167,7 +181,9 @@ spec fn has_saved(progress: Progress) -> Bool {
 }
 
 fn save_head(folder: io.Folder, head: Head) {
-  claim if succeeds { io.Folder.save(durable: true) returned _ }
+  claim if succeeds {
+    io.Folder.save(folder, "head", head.file_contents(), durable: true) returned _
+  }
 
   folder.save("head", head.file_contents())
 }

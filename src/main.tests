@@ -215,3 +215,21 @@ test "an earlier copy of the head is reported, however little came after it" wit
     expect store_files() == damaged
   })
 }
+
+test "a batch with over 1 MiB to print ends there, and the rest follows" with scenarios {
+  with_tool(() => {
+    value = "v".repeat(2000)
+    script = "a: begin\na: write x {value}\nshow{" x".repeat(600)}\na: commit\n"
+    chain = "x\n  #0 nothing\n  #1 \"{value}\", unfinished\n"
+    expect run_command("run whole", input: script) == CommandResult {
+      stdout: "a #1 begins\na #1 writes x = \"{value}\"\n{chain.repeat(600)}a #1 commits\n",
+    }
+
+    // With nobody to read that batch, the run stops before the commit.
+    process = start_command("run db")
+    process.close_output()
+    process.type_text(script)
+    expect process.wait_for_exit(1m) == 4
+    expect run_command("show db") == CommandResult {}
+  })
+}

@@ -11,6 +11,12 @@
   committed version is kept.
 - **Do rules 5 to 7 have to outlast putting back an earlier copy of the whole folder?** Here they
   don't. Nothing in the folder could show it, so that would take a record kept somewhere else.
+- **Should a run refuse a store whose witness is missing or garbled, if its journal goes past its
+  head?** Here it cuts the journal, which loses commits if the head is an earlier copy. Refusing would
+  keep them, but would also lock out a sound store that crashed and has no witness.
+- **Will a key have 100,000 open writers, or slow writers far below its latest version?** Here that's
+  taken to be rare. A chain is a list, so the time grows with the square (README.md has figures). A
+  tree would cure it, and the chain's proofs would have to be redone.
 
 ## Rules that must always hold
 1. Committed results are those of running the transactions one at a time, in number order.
@@ -31,7 +37,8 @@
 - When the script ends, open transactions abort, oldest first. A session that this sets free still
   runs its waiting lines, including a `commit`.
 - A malformed line, a `begin` in an open transaction, or another step outside one stops the script.
-  Commits before it stand, open transactions are dropped, and waiting lines don't run.
+  Commits before it stand, open transactions are dropped, and waiting lines don't run. A waiting
+  line is only found to be out of place when its turn comes, so later lines may have committed by then.
 - A commit that wasn't printed before a kill or a failure may have been saved, but only whole.
 - A script is UTF-8. Names and keys are single words, and a name has no colon and doesn't start with
   `#`. A value is trimmed, can't be empty, and is printed as a JSON string.

@@ -69,16 +69,19 @@ for the latest. A batch of lines is saved first and printed afterward.
 
 Back up and restore the whole folder, between runs. An earlier copy of all of it can't be detected: it
 opens with its shorter history, and the numbers since then are given again. The same goes for an earlier
-head if the witness is also earlier, missing or garbled. A store from before there were witnesses gets
-one at its next run. A copy may be made of hard links: a run first gives its store a journal of its own.
+head if the witness is also earlier, missing or garbled. A run then also cuts the later commits off the
+journal. A store from before there were witnesses gets one at its next run. A copy may be made of hard
+links, since a run first gives its store a journal of its own.
 
 A run whose store is moved, removed or replaced stops at its next save, and leaves the new one alone.
 But copying files into the folder just as a run is starting or saving can still damage the store.
 
 Nothing is pruned, the whole store is held in memory, and each command replays the journal. A million
 small transactions took 3 s, 190 MB of memory and 42 MB of disk, and `show` then took 2 s. Slipping
-a version in moves the later ones, which only tells in the extreme: 100,000 transactions that wrote
-one key in reverse order took 12 s, and 17 s to restore.
+a version in or aborting it moves the key's later ones, which only tells in the extreme. Each of these
+took 10 to 14 s: 100,000 transactions that wrote one key in reverse order, as many that wrote it and
+were left open, and 1,000 slow writers below a million versions. Committed slips cost about as much
+again at every later command.
 
 ## What's proved
 Of the store in memory, for any sequence of calls:
@@ -118,8 +121,8 @@ a crash or say what the files hold afterward.
   scripts that read, write, delete, wait, abort and are refused. The store has to come back as it was at
   the last printed line or a later one. A script kills the built program during the same kinds of step.
 - That one run has a store at a time, and that `show` is right during a run.
-- That a command keeps to one store if another takes its name, and that a run then stops. That
-  a run leaves a linked copy of its store alone.
+- That a command keeps to one store if another takes its name, and that a run then stops.
+- That a run leaves a linked copy of its store alone, and that a new store overwrites no file.
 - That damage is reported. Tests change and cut each byte of each file, remove files, and put back
   earlier heads. The witness's own bytes, and its sync, are only tested.
 

@@ -1,22 +1,7 @@
 # Notes
 
 ## Open questions about the spec
-- **Does a refused write end its transaction?** The spec only says that the write is refused. Here it
-  aborts the whole transaction, since committing the other writes would commit part of it.
-- **Does a reader that's still waiting count as having read?** Here it doesn't, since it has seen
-  nothing that a write could invalidate. It looks again when the wait ends.
-- **Does a read still count once its transaction has aborted?** Here it does. The spec makes no
-  exception, and a version remembers only its highest reader.
-- **May old versions be dropped?** The spec has chains restored and never mentions pruning, so every
-  committed version is kept.
-- **Do rules 5 to 7 have to outlast putting back an earlier copy of the whole folder?** Here they
-  don't. Nothing in the folder could show it, so that would take a record kept somewhere else.
-- **Should a run refuse a store whose witness is missing or garbled, if its journal goes past its
-  head?** Here it cuts the journal, which loses commits if the head is an earlier copy. Refusing would
-  keep them, but would also lock out a sound store that crashed and has no witness.
-- **Will a key have 100,000 open writers, or slow writers far below its latest version?** Here that's
-  taken to be rare. A chain is a list, so the time grows with the square (README.md has figures). A
-  tree would cure it, and the chain's proofs would have to be redone.
+None.
 
 ## Rules that must always hold
 1. Committed results are those of running the transactions one at a time, in number order.
@@ -29,8 +14,25 @@
 7. A damaged store is reported, and never taken for a shorter history. That includes an earlier copy
    of its head, with or without its journal, as long as its witness is left.
 8. A run changes no store but the one that it opened.
+9. A scan finds exactly what it would in the run of rule 1, with its own changes on top. No slow writer
+   can later add, change or remove a key in that answer.
+10. A scan causes no refusal or wait that reading the covered keys singly wouldn't.
 
 ## Other rules
+- A refused write aborts its whole transaction.
+- A read or a scan that's still waiting hasn't read anything. It looks again when the wait ends.
+- A read or a scan still counts once its transaction has aborted.
+- Every committed version is kept.
+- Rules 5 to 7 don't outlast putting back an earlier copy of the whole folder.
+- If the witness is missing or garbled, a run cuts off what the journal has past its head. That loses
+  commits if the head is an earlier copy.
+- 100,000 open writers of one key, or slow writers far below its latest version, are taken to be rare.
+  Their time may grow with the square.
+- A scan that reaches its limit covers its range up to and including the last key found. Any other
+  covers its whole range. It reads every key that it covers, written or not, and no other.
+- Where a scan covers its transaction's own write or delete, it reads that version and not the one
+  below. So a slow writer can still slip in there, and an abort leaves no mark on that key.
+- A scan's limit may have leading zeros, but no sign.
 - After a refusal, the session's steps are printed as skipped until its `commit`, `abort` or `begin`.
 - A reader waits for the writer that it met, even if a nearer version commits meanwhile.
 - Sessions that are set free resume lowest number first, each until it waits again or has no lines left.
@@ -42,7 +44,8 @@
 - A commit that wasn't printed before a kill or a failure may have been saved, but only whole.
 - A script is UTF-8. Names and keys are single words, and a name has no colon and doesn't start with
   `#`. A value is trimmed, can't be empty, and is printed as a JSON string.
-- `show` with no keys goes in byte order, and leaves out keys that have no version and were never read.
+- `show` with no keys goes in byte order, and lists those that have a version beyond #0, or that a
+  `read` step found at #0. A scan adds none.
 - Beside a sound head, a witness that's missing or garbled isn't damage, and the next run replaces it.
 - A new store may share a folder with other files. If one is called `head`, `journal` or `witness`,
   the folder counts as a damaged store.

@@ -15,8 +15,13 @@ pub data PastRead { reader: Number, writer: Number, value: Text? }
 
 // The first version is always number 0's, and holds nothing. A read that finds nothing marks it, so
 // such a read needs no rule of its own.
+//
+// A scan whose number is above `highest_writer` reads the last version, and leaves no mark here.
+// The store keeps its span, and has the chain catch up before it's written or shown.
 pub type Chain {
   pub readonly versions: List<Version>,
+  pub readonly highest_writer: Number = 0,  // even if it aborted
+  pub readonly was_missed: Bool = false,    // whether a `read` step has found number 0's version
   pub readonly past_reads: ProofOnly<List<PastRead>> = proof_only([]),
 }
   claim @versions.size > 0 and @versions[0].writer == 0 and @versions[0].is_committed
@@ -55,6 +60,8 @@ spec fn missed_no_write(versions: [Version], past: PastRead) -> Bool {
   }
 }
 
+pub type Access = by_name | by_scan
+
 pub type ReadOutcome = found(writer: Number, value: Text?) | must_wait(writer: Number)
 
 // The version that a write would have followed, and the later transaction that has read it.
@@ -74,7 +81,7 @@ fn Chain.position_for(self, number: Number) -> Int {
 // Returns the version that `number` would read, or that its write would follow or replace.
 pub fn Chain.latest_for(self, number: Number) -> read Version { @versions[@position_for(number)] }
 
-pub fn Chain.read(edit self, reader: Number) -> ReadOutcome {
+pub fn Chain.read(edit self, reader: Number, access: Access = :by_name) -> ReadOutcome {
   spec latest = old @latest_for(reader)
   claim (result is :found(_, _)) == (latest.is_committed or latest.writer == reader)
   claim if result is :must_wait(writer) {
@@ -105,11 +112,22 @@ pub fn Chain.read(edit self, reader: Number) -> ReadOutcome {
   if not is_committed and writer != reader { return :must_wait(writer) }
 
   @versions[at].highest_reader = max(highest_reader, reader)
+  if writer == 0 and access == :by_name { @was_missed = true }
   if writer != reader {
     @past_reads = proof_only(@past_reads + [PastRead { reader, writer, value }])
   }
 
   :found(writer, value)
+}
+
+// Leaves the mark of the highest scan that has covered this key, if that was put off.
+pub fn Chain.catch_up(edit self, scanner: Number) {
+  if scanner > @highest_writer { _ = @read(scanner, :by_scan) }
+}
+
+// Counts a writer whose version isn't here.
+pub fn Chain.note_writer(edit self, writer: Number) {
+  @highest_writer = max(@highest_writer, writer)
 }
 
 // Adds an unfinished version, or replaces the writer's own. If it's refused, it returns why.
@@ -143,6 +161,7 @@ pub fn Chain.write(edit self, writer: Number, take value: Text?) -> Conflict? {
     return Conflict { writer: @versions[at].writer, reader: @versions[at].highest_reader }
   }
 
+  @highest_writer = max(@highest_writer, writer)
   if @versions[at].writer == writer {
     @versions[at].value = value
   } else {

@@ -1,6 +1,6 @@
 // The text that the command prints.
 import json
-import ./chain { Chain, Version }
+import ./chain { Version }
 import ./script { Action }
 import ./sessions { Event, Outcome }
 import ./store { Store }
@@ -43,24 +43,21 @@ fn value_text(value: Text?) -> Text {
 
 // Lists the chains of these keys. With no keys, it lists every chain that has a history, by key.
 pub fn chains_text(store: Store, keys: [Text]) -> Text {
-  untouched = Chain.new()
   listed = if keys.is_empty() { keys_with_history(store) } else { copy keys }
   var text = ""
   for key in listed {
     text.add("{key}\n")
-    for version in (store.chains.get(key) else untouched).versions {
-      text.add(version_line(version))
-    }
+    for version in store.chain_of(key).versions { text.add(version_line(version)) }
   }
 
   text
 }
 
-// A key that was only written, by transactions that then aborted, has none.
+// A key that was only scanned, or written by transactions that then aborted, has none.
 fn keys_with_history(store: Store) -> List<Text> {
   store.chains
     .filter_map((key, chain) => {
-      if chain.versions.size > 1 or chain.versions[0].highest_reader > 0 { copy key } else { none }
+      if chain.versions.size > 1 or chain.was_missed { copy key } else { none }
     })
     .sorted()
 }

@@ -1,10 +1,20 @@
 // The transactions and the chains of all keys, in memory.
 import bytes { Bytes }
-import ./chain { Chain, Conflict, Number, PastRead, ReadOutcome, Version, keeps_others }
+import ./chain { Access, Chain, Conflict, Number, PastRead, ReadOutcome, Version, keeps_others }
+import ./coverage { Coverage }
+import ./index { Index, nobody }
+import ./scan { Limit, Row, ScanOutcome }
 import ./serial { History, Read }
+import ./span { Span }
 
 // What has to be saved for the committed chains to be rebuilt. A write becomes one when it commits.
-pub type Change = wrote(key: Text, writer: Number, value: Text?) | read(key: Text, reader: Number)
+pub type Change =
+  | wrote(key: Text, writer: Number, value: Text?)
+  | read(key: Text, reader: Number)
+  | scanned(covered: Span, reader: Number)
+  // These come before their scan's span, for the keys where it doesn't tell which version was read.
+  | scanned_own(key: Text, reader: Number)        // The reader had written the key.
+  | scanned_overtaken(key: Text, reader: Number)  // A higher number had.
 
 pub Change is Bytes { is_saved = true }
 
@@ -12,6 +22,8 @@ pub type Store {
   pub readonly last_number: Number = 0,
   pub readonly chains: Map<Text, Chain> = Map(),
   pub readonly open: Map<Number, Set<Text>> = Map(),  // each open transaction's written keys
+  pub readonly coverage: Coverage = Coverage(),
+  index: Index? = none,  // It's made by the first scan, so that other scripts don't pay for it.
   pub readonly unsaved: List<Change> = [],
   pub readonly history: ProofOnly<History> = proof_only(serial.empty_history()),
 }
@@ -157,19 +169,32 @@ pub fn Store.restore(edit self, take change: Change) -> Bool {
     (old @history).reads.has(read) or old change == :read(read.key, read.reader)
   }
 
+  @index = none
+  access: Access = if change is :read(_, _) { :by_name } else { :by_scan }
   match take change {
     :wrote(key, writer, value) => {
       if writer > @last_number { return false }
       spec restored = @history.with_write(writer, key, value).with_commit(writer)
       edit chain = @chains.get_or_insert_by(key, () => Chain.new())
+      chain.catch_up(@coverage.highest_scanner(key))
       if chain.has_committed(writer) or chain.write(writer, value) is not none { return false }
       chain.commit(writer)
       @history = proof_only(restored)
     }
-    :read(key, reader) => {
+    :read(key, reader) | :scanned_overtaken(key, reader) => {
       if reader > @last_number { return false }
-      outcome = @chains.get_or_insert_by(key, () => Chain.new()).read(reader)
+      outcome = @chains.get_or_insert_by(key, () => Chain.new()).read(reader, access)
       @history = proof_only(after_read(@history, reader, key, outcome))
+    }
+    :scanned_own(key, reader) => {
+      if reader > @last_number { return false }
+      edit chain = @chains.get_or_insert_by(key, () => Chain.new())
+      chain.catch_up(@coverage.highest_scanner(key))
+      chain.note_writer(reader)
+    }
+    :scanned(covered, reader) => {
+      if reader > @last_number { return false }
+      @coverage.add(covered, reader)
     }
   }
 
@@ -205,18 +230,24 @@ pub fn Store.read(edit self, reader: Number, key: Str) -> ReadOutcome {
     not (result is :found(writer, _) and writer == reader)
   }
 
-  // It's listed for saving if it raises a committed version's mark.
-  spec was = ((old @chains).get(key) else Chain.new()).latest_for(reader)
+  // It's listed for saving if it raises a committed version's mark, or is the key's first miss.
+  spec before = (old @chains).get(key) else Chain.new()
+  spec was = before.latest_for(reader)
   claim @unsaved
-    == if was.is_committed and was.highest_reader < reader {
-      old @unsaved + [Change.read(key, reader)]
-    } else {
-      old @unsaved
-    }
+    == if (was.is_committed and was.highest_reader < reader)
+        or (was.writer == 0 and not before.was_missed) {
+          old @unsaved + [Change.read(key, reader)]
+        } else {
+          old @unsaved
+        }
 
   edit chain = @chains.get_or_insert_by(key, () => Chain.new())
   version = chain.latest_for(reader)
-  if version.is_committed and version.highest_reader < reader { @unsaved.push(:read(key, reader)) }
+  is_first_miss = version.writer == 0 and not chain.was_missed
+  if (version.is_committed and version.highest_reader < reader) or is_first_miss {
+    @unsaved.push(:read(key, reader))
+  }
+
   outcome = chain.read(reader)
   @history = proof_only(after_read(@history, reader, key, outcome))
   outcome
@@ -238,11 +269,50 @@ spec fn is_answer(outcome: ReadOutcome, latest: Version, reader: Int) -> Bool {
   }
 }
 
+// Reads every key that it covers, and returns those that have a value.
+pub fn Store.scan(edit self, reader: Number, range: Span, limit: Limit?) -> ScanOutcome {
+  require @open.has(reader)
+
+  if @index is none { @index = scan.index_of(@chains) }
+  outcome = scan.walk(@chains, @index else panic("it was just made"), reader, range, limit)
+  :found(rows, covered) = outcome else return outcome
+  for row in rows { @visit(reader, row.key) }
+  @coverage.add(covered, reader)
+  @unsaved.push(:scanned(covered, reader))
+  :found(rows.filter(row => row.value is not none), covered)
+}
+
+// Notes what a scan's span can't tell of a key that it stopped at.
+fn Store.visit(edit self, reader: Number, key: Str) {
+  edit chain = @chains[key]
+  if reader <= chain.highest_writer {
+    version = chain.latest_for(reader)
+    if version.writer == reader {
+      @unsaved.push(:scanned_own(key, reader))
+    } else if version.highest_reader < reader {
+      @unsaved.push(:scanned_overtaken(key, reader))
+    }
+
+    _ = chain.read(reader, :by_scan)
+  }
+
+  if chain.latest_for(reader).value is none and edit @index is some(keys) {
+    keys.put(key, scan.skippers(chain, reader))
+  }
+}
+
+// Returns any key's chain, with the marks of all the scans that have covered it.
+pub fn Store.chain_of(self, key: Str) -> Chain {
+  var chain = copy (@chains.get(key) else Chain.new())
+  chain.catch_up(@coverage.highest_scanner(key))
+  chain
+}
+
 // A value of none deletes the key. A write that's refused aborts its transaction.
 pub fn Store.write(edit self, writer: Number, key: Str, take value: Text?) -> Conflict? {
   require @open.has(writer)
   claim (result is not none)
-    == ((old @chains).get(key) is some(was) and was.latest_for(writer).highest_reader > writer)
+    == ((old self).chain_of(key).latest_for(writer).highest_reader > writer)
 
   // It's refused exactly when it would land between a real read and the version that was read.
   claim (result is not none) == any read in (old @history).reads.keys() {
@@ -263,8 +333,11 @@ pub fn Store.write(edit self, writer: Number, key: Str, take value: Text?) -> Co
   }
 
   spec accepted = @history.with_write(writer, key, value)
-  conflict = @chains.get_or_insert_by(key, () => Chain.new()).write(writer, value)
+  edit chain = @chains.get_or_insert_by(key, () => Chain.new())
+  chain.catch_up(@coverage.highest_scanner(key))
+  conflict = chain.write(writer, value)
   if conflict is none {
+    if edit @index is some(keys) { keys.put(key, nobody) }
     _ = @open[writer].add(key)
     @history = proof_only(accepted)
   } else {
@@ -331,6 +404,7 @@ spec fn is_change_of(change: Change, history: History, number: Number) -> Bool {
       and history.writes.has((writer, key))
       and history.writes[(writer, key)] == value
     :read(key, reader) => reader == number and history.writes.has((reader, key))
+    :scanned(_, _) | :scanned_own(_, _) | :scanned_overtaken(_, _) => false
   }
 }
 

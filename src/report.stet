@@ -13,6 +13,7 @@ fn outcome_text(outcome: Outcome) -> Text {
   match outcome {
     :began => "begins"
     :read(key, writer, value) => "reads {key} = {value_text(value)} from #{writer}"
+    :ended_scan(found) => "ends its scan: {found} found"
     :waited(key, writer) => "waits for #{writer} to read {key}"
     :wrote(key, none) => "deletes {key}"
     :wrote(key, value) => "writes {key} = {value_text(value)}"
@@ -29,6 +30,7 @@ fn action_text(action: Action) -> Text {
   match action {
     :begin => "begin"
     :read(key) => "read {key}"
+    :scan(_, _) => "scan"
     :write(key, none) => "delete {key}"
     :write(key, _) => "write {key}"
     :commit => "commit"

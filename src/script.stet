@@ -1,8 +1,11 @@
 // The lines of a script.
+import ./scan { Limit }
+import ./span { Span }
 
 pub type Action =
   | begin
   | read(key: Text)
+  | scan(range: Span, limit: Limit?)
   | write(key: Text, value: Text?)  // A delete is a write of none.
   | commit
   | abort
@@ -15,10 +18,12 @@ pub type Line =
 pub table Mistake | message: Str {
   not_utf8        | "the line isn't UTF-8"
   no_session      | "expected SESSION: ACTION, or show"
-  unknown_action  | "expected begin, read, write, delete, commit or abort"
+  unknown_action  | "expected begin, read, scan, write, delete, commit or abort"
   no_key          | "expected a key"
   no_value        | "expected a value after the key"
   extra_words     | "there are too many words"
+  bad_scan        | "expected scan [prefix P] [from A | after A] [before B] [limit N]"
+  bad_limit       | "expected a limit from 1 to 1000000000"
 }
 
 // A line that stops the script.
@@ -44,6 +49,7 @@ fn parse_action(text: Str) -> Action {
     "commit" => :commit
     "abort" => :abort
     "read" => :read(only_key(operands))
+    "scan" => parse_scan(operands)
     "delete" => :write(only_key(operands), none)
     "write" => {
       (key, value) = cut_word(operands)
@@ -53,6 +59,33 @@ fn parse_action(text: Str) -> Action {
     }
     else => fail Mistake.unknown_action
   }
+}
+
+fn parse_scan(operands: Str) -> Action {
+  var words = operands.words().map(word => "{word}")
+  var range = span.with_prefix(take_part(edit words, "prefix") else "")
+  if take_part(edit words, "from") is some(first) {
+    range = range.at_least(first)
+  } else if take_part(edit words, "after") is some(start) {
+    range = range.above(start)
+  }
+
+  if take_part(edit words, "before") is some(end) { range = range.below(end) }
+  limit = take_part(edit words, "limit")
+  if not words.is_empty() { fail Mistake.bad_scan }
+  :scan(range, limit.map(digits => parse_limit(digits)))
+}
+
+// If the words start with this keyword and its operand, removes both and returns the operand.
+fn take_part(edit words: List<Text>, keyword: Str) -> Text? {
+  if words.size < 2 or words[0] != keyword { return none }
+  _ = words.remove(0)
+  words.remove(0)
+}
+
+fn parse_limit(digits: Str) -> Limit {
+  number = digits.parse_digits(10) else fail Mistake.bad_limit
+  Limit.of(number) else fail Mistake.bad_limit
 }
 
 fn only_key(operands: Str) -> Str {

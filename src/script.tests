@@ -22,6 +22,28 @@ test "each mistake" {
   expect parse_line(each("ann: commit now", "ann: read x y")) fails :extra_words
 }
 
+test "a scan's parts are optional, and any word can be an operand" {
+  all = span.with_prefix("")
+  expect parse_line("a: scan") == :step("a", :scan(all, none))
+  expect parse_line("a: scan from limit") == :step("a", :scan(all.at_least("limit"), none))
+  expect parse_line("a: scan limit {"0".repeat(30)}7") == :step("a", :scan(all, 7))
+  expect parse_line("a: scan  prefix k\tafter k1 before k5 limit 1000000000\r")
+    == :step("a", :scan(span.with_prefix("k").above("k1").below("k5"), 1_000_000_000))
+}
+
+test "each mistake in a scan" {
+  for parts in [
+    "k", "prefix", "limit", "from a after b", "after a from b", "before z from a",
+    "prefix a prefix a", "limit 1 before z", "limit 1 2",
+  ] {
+    expect parse_line("a: scan {parts}") fails :bad_scan
+  }
+
+  for limit in ["0", "1000000001", "+1", "-1", "1_0", "1e3", "ten", "18446744073709551617"] {
+    expect parse_line("a: scan limit {limit}") fails :bad_limit
+  }
+}
+
 test "no line causes a panic" (start: Bool, line: Text) {
   _ = parse_line(if start { "ann: write {line}" } else { line }) catch _ { return }
 }

@@ -1,4 +1,4 @@
-// Runs the steps of named sessions on a store, and holds a session back while its read waits.
+// Runs the steps of named sessions on a store, and holds a session back while it waits to read.
 import sorted { SortedMap }
 import ./chain { Conflict, Number }
 import ./script { Action, BadLine }
@@ -9,6 +9,7 @@ pub data Event { session: Text, number: Number, outcome: Outcome }
 pub type Outcome =
   | began
   | read(key: Text, writer: Number, value: Text?)
+  | ended_scan(found: Int)  // Each key that it found came before, as a read.
   | waited(key: Text, writer: Number)
   | wrote(key: Text, value: Text?)
   | refused(key: Text, conflict: Conflict)
@@ -25,7 +26,7 @@ fn Step.out_of_place(self, message: Str) -> BadLine {
 
 type State = idle | open(Number) | refused(Number)
 
-// The backlog is empty unless the session is waiting. Then it starts with the read that waits.
+// The backlog is empty unless the session is waiting. Then it starts with the step that waits.
 type Session { state: State = :idle, backlog: Deque<Step> = Deque() }
 
 pub type Sessions {
@@ -109,10 +110,21 @@ fn Sessions.perform_in(edit self, name: Str, number: Number, step: Step) -> Outc
     :begin => fail step.out_of_place("{name} already has an open transaction")
     :read(key) => match @store.read(number, key) {
       :found(writer, value) => :read(key, writer, value)
-      :must_wait(writer) => {
-        @waiters.get_or_insert(writer, []).push(number)
-        :waited(key, writer)
+      :must_wait(writer) => @wait(number, key, writer)
+    }
+    :scan(range, limit) => match @store.scan(number, range, limit) {
+      :found(rows, _) => {
+        for row in rows {
+          @events.push(Event {
+            session: name,
+            number,
+            outcome: :read(row.key, row.writer, row.value),
+          })
+        }
+
+        :ended_scan(rows.size)
       }
+      :must_wait(key, writer) => @wait(number, key, writer)
     }
     :write(key, value) => {
       conflict = @store.write(number, key, value) else return :wrote(key, value)
@@ -130,6 +142,11 @@ fn Sessions.perform_in(edit self, name: Str, number: Number, step: Step) -> Outc
       :aborted
     }
   }
+}
+
+fn Sessions.wait(edit self, reader: Number, key: Str, writer: Number) -> Outcome {
+  @waiters.get_or_insert(writer, []).push(reader)
+  :waited(key, writer)
 }
 
 // Notes that the session's transaction has ended, and wakes those that waited for it.

@@ -20,25 +20,25 @@ pub fn with_prefix(prefix: Str) -> Span {
 pub fn Span.at_least(self, first: Str) -> Span {
   claim every key: Text { result.has(key) == (@has(key) and key >= first) }
 
-  Span { ..self, low: max(@low, copy first.bytes) }
+  Span { low: max(@low, copy first.bytes), high: copy @high }
 }
 
 pub fn Span.above(self, start: Str) -> Span {
   claim every key: Text { result.has(key) == (@has(key) and key > start) }
 
-  Span { ..self, low: max(@low, just_after(start)) }
+  Span { low: max(@low, just_after(start)), high: copy @high }
 }
 
 pub fn Span.at_most(self, last: Str) -> Span {
   claim every key: Text { result.has(key) == (@has(key) and key <= last) }
 
-  Span { ..self, high: min(@high, just_after(last)) }
+  Span { low: copy @low, high: min(@high, just_after(last)) }
 }
 
 pub fn Span.below(self, end: Str) -> Span {
   claim every key: Text { result.has(key) == (@has(key) and key < end) }
 
-  Span { ..self, high: min(@high, copy end.bytes) }
+  Span { low: copy @low, high: min(@high, copy end.bytes) }
 }
 
 fn just_after(key: Str) -> List<u8> {

@@ -5,10 +5,23 @@ import server/scenarios { CommandResult, main_host, power_loss, run_command, sta
 import ./main
 
 const names: List<Text> = ["a", "b", "c", "d", "e"]
-const keys: List<Text> = ["x", "y", "z"]
+const keys: List<Text> = ["w", "x", "x1", "x2", "y", "yé", "z", "z1", "é"]
+
+// Scripts with scans leave some of the keys unwritten, to stand for those in between.
+const few_keys: List<Text> = ["x", "y", "z"]
+const more_keys: List<Text> = ["x", "x2", "y", "yé", "z", "z1"]
+
+fn show_keys() -> CommandResult { run_command("show db {keys.join(" ")}") }
 
 // A value is as it's printed: quoted, or the word nothing.
-data Access { number: Int, key: Text, value: Text, is_write: Bool, from: Int = 0 }
+data Access {
+  number: Int,
+  key: Text,
+  value: Text,
+  is_write: Bool,
+  from: Int = 0,
+  is_scan: Bool = false,
+}
 
 type Judge {
   last_number: Int = 0,
@@ -16,6 +29,7 @@ type Judge {
   open: Set<Int> = Set(),
   committed: Set<Int> = Set(),
   waits_for: Map<Int, Int> = Map(),
+  scan_lines: List<Text> = [],  // what a scan has still to print
 }
 
 // The highest number up to this one that has written the key and not aborted, or else 0.
@@ -41,11 +55,44 @@ fn Judge.note_write(edit self, number: Int, key: Str, value: Str) {
   @accesses.push(Access { number, key, value, is_write: true })
 }
 
+fn is_in_range(key: Str, parts: Map<Text, Text>) -> Bool {
+  parts.all((keyword, word) => match keyword {
+    "prefix" => key.starts_with(word)
+    "from" => key >= word
+    "after" => key > word
+    "before" => key < word
+    else => true
+  })
+}
+
+// Reads the scan's keys singly, and returns the lines that it has to print.
+fn Judge.scan(edit self, number: Int, step: Str) -> List<Text> {
+  parts = Map.of_pairs(step.words().list()[1..].chunks(2).map(it => ("{it[0]}", "{it[1]}")))
+  var reads = List<Access>(), lines = List<Text>()
+  for key in keys.filter(it => is_in_range(it, parts)) {
+    from = @writer_for(number, key)
+    if from != number and @open.has(from) { return ["waits for #{from} to read {key}"] }
+    value = @value_of(from, key)
+    reads.push(Access { number, key, value, is_write: false, from, is_scan: true })
+    if value != "nothing" { lines.push("reads {key} = {value} from #{from}") }
+    if parts.get("limit") == "{lines.size}" { break }
+  }
+
+  @accesses.append(reads)
+  lines + ["ends its scan: {lines.size} found"]
+}
+
 // Checks one printed line. Returns whether it answers the first of its session's remaining steps.
 fn Judge.hear(edit self, line: Str, script_steps: [Text]) -> Bool {
   words = line.words().list()
   number = number_in(words[1])
   if @waits_for.swap_remove(number) is some(writer) { expect not @open.has(writer) }
+
+  if @open.has(number) and script_steps.first() is some(next) and next.starts_with("scan") {
+    if @scan_lines.is_empty() { @scan_lines = @scan(number, next) }
+    expect words[2..].join(" ") == @scan_lines.remove(0)
+    if words[2] != "waits" { return @scan_lines.is_empty() }
+  }
 
   var step = ""
   match words[2..] {
@@ -118,9 +165,14 @@ fn Judge.check_serial_order(self) {
   }
 }
 
-fn Judge.chains(self) -> Text {
+fn Judge.is_listed(self, key: Str) -> Bool {
+  @writer_for(@last_number, key) > 0
+    or @accesses.any(it => it.key == key and not it.is_write and not it.is_scan and it.from == 0)
+}
+
+fn Judge.chains(self, shown: [Text] = keys) -> Text {
   var text = ""
-  for key in keys {
+  for key in shown {
     text.add("{key}\n")
     for writer in 0..=@last_number {
       if @writer_for(writer, key) != writer { continue }
@@ -133,20 +185,32 @@ fn Judge.chains(self) -> Text {
   text
 }
 
+fn random_scan(edit rng: random.Rng) -> Text {
+  var step = "scan"
+  for keyword in ["prefix", if rng.below(2) == 0 { "from" } else { "after" }, "before"] {
+    if rng.below(3) == 0 { step.add(" {keyword} {keys[rng.below(keys.size)]}") }
+  }
+
+  if rng.below(2) == 0 { step.add(" limit {1 + rng.below(3)}") }
+  step
+}
+
 // Returns each step with its session. Some transactions are left open.
-fn random_script(edit rng: random.Rng, size: Int) -> List<(Text, Text)> {
+fn random_script(edit rng: random.Rng, size: Int, has_scans: Bool) -> List<(Text, Text)> {
+  (used, choices) = if has_scans { (more_keys, 15) } else { (few_keys, 12) }
   var steps = List<(Text, Text)>(), open = Set<Text>()
   for i in 0..size {
-    (name, key) = (names[rng.below(names.size)], keys[rng.below(keys.size)])
+    (name, key) = (names[rng.below(names.size)], used[rng.below(used.size)])
     step = if open.add(name) {
       "begin"
     } else {
-      match rng.below(12) {
+      match rng.below(choices) {
         0..=3 => "read {key}"
         4..=7 => "write {key} v{i}"
         8 => "delete {key}"
         9 | 10 => "commit"
-        else => "abort"
+        11 => "abort"
+        else => random_scan(edit rng)
       }
     }
 
@@ -168,7 +232,7 @@ fn Judge.hear_all(edit self, steps: [(Text, Text)], output: Str) -> List<Judge> 
   for line in output.lines() {
     edit own = unanswered[line.cut(' ').0]
     if @hear(line, own) { _ = own.remove(0) }
-    crashes.push(Judge { ..self, open: Set(), waits_for: Map() })
+    crashes.push(Judge { ..self, open: Set(), waits_for: Map(), scan_lines: [] })
   }
 
   expect unanswered.all((_, left) => left.is_empty()) and @open.is_empty()
@@ -184,10 +248,12 @@ fn Judge.run(edit self, steps: [(Text, Text)]) {
 test "five sessions at once keep every rule, across restarts" (seed: u64) with scenarios {
   scenarios.run(main.main, autostart: false, () => {
     var rng = random.new(seed), judge = Judge {}
+    has_scans = each(false, true)
     for size in [20, 80, 40] {
-      judge.run(random_script(edit rng, size))
+      judge.run(random_script(edit rng, size, has_scans))
       judge.check_serial_order()
-      expect run_command("show db x y z") == CommandResult { stdout: judge.chains() }
+      expect show_keys() == CommandResult { stdout: judge.chains() }
+      expect run_command("show db").stdout == judge.chains(keys.filter(it => judge.is_listed(it)))
     }
   })
 }
@@ -217,10 +283,10 @@ fn check_recovery(steps: [(Text, Text)], next_steps: [(Text, Text)]) {
   printed = simulate(() => type_in_batches(steps))
   expect whole.starts_with(printed)
 
-  shown = run_command("show db x y z")
+  shown = show_keys()
   power_loss()
   main_host().start()
-  expect shown.exit_code == 0 and run_command("show db x y z") == shown
+  expect shown.exit_code == 0 and show_keys() == shown
 
   next = run_command("run db", input: script_text(next_steps))
   expect next.exit_code == 0
@@ -233,7 +299,7 @@ fn check_recovery(steps: [(Text, Text)], next_steps: [(Text, Text)]) {
   judge.check_serial_order()
   power_loss()
   main_host().start()
-  expect run_command("show db x y z") == CommandResult { stdout: judge.chains() }
+  expect show_keys() == CommandResult { stdout: judge.chains() }
 }
 
 fn steps_of(lines: [Str]) -> List<(Text, Text)> {
@@ -261,7 +327,31 @@ test "whatever fails, reads, deletes, waits, aborts and refusals recover exactly
 test "whatever fails, a random script recovers exactly" (seed: u64) with scenarios {
   scenarios.run(main.main, autostart: false, () => {
     var rng = random.new(seed)
-    steps = random_script(edit rng, 36)
-    check_recovery(steps, random_script(edit rng, 20))
+    steps = random_script(edit rng, 36, has_scans: false)
+    check_recovery(steps, random_script(edit rng, 20, has_scans: false))
+  })
+}
+
+test "whatever fails, scans recover exactly" with scenarios {
+  scenarios.run(main.main, autostart: false, () => {
+    // Each line is one batch.
+    steps = steps_of([
+      "a: begin; b: begin; c: begin; d: begin; e: begin; d: write y d",
+      // c scans its own write, and below d's. Then e waits for c, and for d.
+      "c: write x lost; c: scan before z; e: scan limit 1; e: commit; c: abort; d: delete x2",
+      // The commit sets e's scan free. a misses a key that b has covered, and is refused there.
+      "d: commit; b: scan after y; a: read z; a: write z1 lost; a: scan; b: write z b",
+    ])
+    check_recovery(steps, steps_of([
+      "a: begin; a: scan prefix y; a: write x a; a: scan; a: commit",
+    ]))
+  })
+}
+
+test "whatever fails, a random script with scans recovers exactly" (seed: u64) with scenarios {
+  scenarios.run(main.main, autostart: false, () => {
+    var rng = random.new(seed)
+    steps = random_script(edit rng, 36, has_scans: true)
+    check_recovery(steps, random_script(edit rng, 20, has_scans: true))
   })
 }

@@ -27,6 +27,7 @@ pub type Chain {
   claim @versions.size > 0 and @versions[0].writer == 0 and @versions[0].is_committed
   claim @versions[0].value is none
   claim is_in_order(@versions)
+  claim every version in @versions { version.writer <= @highest_writer }
 
   // Every read ever answered still has the answer that running in number order would give.
   claim every past in @past_reads { saw_committed(@versions, past) }
@@ -60,6 +61,31 @@ spec fn missed_no_write(versions: [Version], past: PastRead) -> Bool {
   }
 }
 
+// Whether a read's answer still stands, and any write that would change it will be refused once the
+// chain has caught up with `scanner`.
+pub spec fn Chain.guards(self, past: PastRead, scanner: Number) -> Bool {
+  opaque
+  past.writer < past.reader and missed_no_write(@versions, past) and any version in @versions {
+    version.writer == past.writer
+      and version.value == past.value
+      and version.is_committed
+      and (version.highest_reader >= past.reader or @highest_writer < past.reader <= scanner)
+  }
+}
+
+// Whether this number's scan has nothing to wait for here, and no mark to leave but its span.
+pub spec fn Chain.is_ready_for(self, reader: Number) -> Bool {
+  opaque
+  latest = @latest_for(reader)
+  (latest.is_committed or latest.writer == reader)
+    and (reader > @highest_writer or latest.highest_reader >= reader)
+}
+
+pub spec fn Chain.can_skip(self, reader: Number) -> Bool {
+  opaque
+  @is_ready_for(reader) and @latest_for(reader).value is none
+}
+
 pub type Access = by_name | by_scan
 
 pub type ReadOutcome = found(writer: Number, value: Text?) | must_wait(writer: Number)
@@ -68,6 +94,8 @@ pub type ReadOutcome = found(writer: Number, value: Text?) | must_wait(writer: N
 pub data Conflict { writer: Number, reader: Number }
 
 pub fn Chain.new() -> Chain {
+  claim every reader: Number { result.can_skip(reader) }
+
   Chain { versions: [Version { writer: 0, value: none, is_committed: true }] }
 }
 
@@ -107,6 +135,9 @@ pub fn Chain.read(edit self, reader: Number, access: Access = :by_name) -> ReadO
       }
   }
 
+  claim only_adds_marks(old self, self)
+  claim @was_missed == (old @was_missed or (access == :by_name and latest.writer == 0))
+
   at = @position_for(reader)
   Version { writer, value, is_committed, highest_reader } = copy @versions[at]
   if not is_committed and writer != reader { return :must_wait(writer) }
@@ -122,11 +153,32 @@ pub fn Chain.read(edit self, reader: Number, access: Access = :by_name) -> ReadO
 
 // Leaves the mark of the highest scan that has covered this key, if that was put off.
 pub fn Chain.catch_up(edit self, scanner: Number) {
+  claim @is_caught_up_from(old self, scanner) and only_adds_marks(old self, self)
+  claim every past: PastRead {
+    if (old self).guards(past, scanner) { @guards(past, 0) }
+  }
+
   if scanner > @highest_writer { _ = @read(scanner, :by_scan) }
+}
+
+// Whether all that differs is the scanner's read of the last version, if that was put off.
+pub spec fn Chain.is_caught_up_from(self, before: Chain, scanner: Number) -> Bool {
+  at = before.versions.size - 1
+  last = before.versions[at]
+  if scanner <= before.highest_writer or not last.is_committed { return identical(self, before) }
+  @versions == before.versions.with_item_at(at, Version {
+    ..last,
+    highest_reader: max(last.highest_reader, scanner),
+  })
+    and @past_reads
+      == before.past_reads + [PastRead { reader: scanner, writer: last.writer, value: last.value }]
+    and @was_missed == before.was_missed
 }
 
 // Counts a writer whose version isn't here.
 pub fn Chain.note_writer(edit self, writer: Number) {
+  claim keeps_marked_reads(old self, self)
+
   @highest_writer = max(@highest_writer, writer)
 }
 
@@ -148,7 +200,7 @@ pub fn Chain.write(edit self, writer: Number, take value: Text?) -> Conflict? {
     @has_unfinished(writer) and @latest_for(writer).value == old value
   }
 
-  claim keeps_others(old self, self, writer)
+  claim keeps_others(old self, self, writer) and keeps_marked_reads(old self, self)
 
   // A write leaves no mark of its own.
   claim if result is none {
@@ -174,7 +226,7 @@ pub fn Chain.write(edit self, writer: Number, take value: Text?) -> Conflict? {
 pub fn Chain.commit(edit self, writer: Number) {
   proved require @has_unfinished(writer)
   claim @latest_for(writer) == Version { ..(old self).latest_for(writer), is_committed: true }
-  claim keeps_others(old self, self, writer)
+  claim keeps_others(old self, self, writer) and keeps_scans(old self, self, writer)
 
   @versions[@position_for(writer)].is_committed = true
 }
@@ -182,7 +234,7 @@ pub fn Chain.commit(edit self, writer: Number) {
 pub fn Chain.abort(edit self, writer: Number) {
   proved require @has_unfinished(writer)
   claim every version in @versions { version.writer != writer }
-  claim keeps_others(old self, self, writer)
+  claim keeps_others(old self, self, writer) and keeps_scans(old self, self, writer)
 
   _ = @versions.remove(@position_for(writer))
 }
@@ -210,4 +262,35 @@ pub spec fn keeps_others(before: Chain, after: Chain, writer: Int) -> Bool {
     and (every version in after.versions {
       version.writer == writer or before.versions.has(version)
     })
+}
+
+// Whether all that was guarded still is, and so will be after catching up with any scan.
+pub spec fn keeps_guards(before: Chain, after: Chain) -> Bool {
+  after.highest_writer == before.highest_writer and every past: PastRead, scanner: Number {
+    if before.guards(past, scanner) { after.guards(past, scanner) }
+  }
+}
+
+// The same, but only for the reads that the chain had caught up with.
+pub spec fn keeps_marked_reads(before: Chain, after: Chain) -> Bool {
+  after.highest_writer >= before.highest_writer and every past: PastRead, scanner: Number {
+    if before.guards(past, 0) { after.guards(past, scanner) }
+  }
+}
+
+// Whether the end of a transaction left alone what the others' scans rely on.
+pub spec fn keeps_scans(before: Chain, after: Chain, ended: Number) -> Bool {
+  keeps_guards(before, after) and every reader: Number {
+    if before.can_skip(reader) and reader != ended { after.can_skip(reader) }
+  }
+}
+
+pub spec fn only_adds_marks(before: Chain, after: Chain) -> Bool {
+  keeps_guards(before, after)
+    and (every reader: Number {
+      if before.is_ready_for(reader) { after.is_ready_for(reader) }
+    })
+    and every reader: Number {
+      if before.can_skip(reader) { after.can_skip(reader) }
+    }
 }

@@ -1,10 +1,15 @@
 // The transactions and the chains of all keys, in memory.
+part store_scans
+
 import bytes { Bytes }
-import ./chain { Access, Chain, Conflict, Number, PastRead, ReadOutcome, Version, keeps_others }
+import ./chain {
+  Access, Chain, Conflict, Number, PastRead, ReadOutcome, Version, keeps_others, keeps_scans,
+  only_adds_marks,
+}
 import ./coverage { Coverage }
 import ./index { Index, nobody }
-import ./scan { Limit, Row, ScanOutcome }
-import ./serial { History, Read }
+import ./scan { Limit, Row, ScanOutcome, chain_at }
+import ./serial { History, Read, Scan, was_scanned }
 import ./span { Span }
 
 // What has to be saved for the committed chains to be rebuilt. A write becomes one when it commits.
@@ -65,6 +70,17 @@ pub type Store {
 
   claim every write, _ in @history.writes { @open.has(write.0) or @history.committed.has(write.0) }
 
+  claim every key: Text {
+    honors_scans(chain_at(@chains, key), key, @coverage.highest(key), @history.scans)
+  }
+
+  claim if @index is some(keys) {
+    every reader: Number {
+      if @open.has(reader) or reader > @last_number { scan.is_index_for(keys, @chains, reader) }
+    }
+  }
+
+  claim every method { (old @history).scans.is_prefix_of(@history.scans) }
   claim every method { @last_number >= old @last_number }
 
   // No committed version is ever changed or dropped, and no read is forgotten.
@@ -79,7 +95,7 @@ spec fn holds_only(chain: Chain, key: Text, history: History) -> Bool {
         and history.writes[(version.writer, key)] == version.value
   })
     and every past in chain.past_reads {
-      history.reads.has(Read { reader: past.reader, key, writer: past.writer, value: past.value })
+      history.has_read(Read { reader: past.reader, key, writer: past.writer, value: past.value })
     }
 }
 
@@ -87,8 +103,10 @@ spec fn has_version(chain: Chain, writer: Int) -> Bool {
   any version in chain.versions { version.writer == writer }
 }
 
-spec fn remembers(chain: Chain, read: Read) -> Bool {
-  chain.past_reads.has(PastRead { reader: read.reader, writer: read.writer, value: read.value })
+spec fn remembers(chain: Chain, read: Read) -> Bool { chain.past_reads.has(past_of(read)) }
+
+spec fn past_of(read: Read) -> PastRead {
+  PastRead { reader: read.reader, writer: read.writer, value: read.value }
 }
 
 spec fn keeps_history(before: Chain, after: Chain) -> Bool {
@@ -115,13 +133,13 @@ spec fn spares_others(before: Store, after: Store, number: Number) -> Bool {
     }
 }
 
-// Rule 1, for reads. Each got what it would have if the committed transactions had run one at a
-// time, in number order. That holds of every store, so it stays true whatever commits later.
+// Rules 1 and 9, for reads. Each got what it would have if the committed transactions had run one
+// at a time, in number order. That holds of every store, so it stays true whatever commits later.
 pub proof fn reads_are_serial(store: Store, read: Read) {
-  require store.history.reads.has(read)
+  require store.history.has_read(read)
   claim read.reader > 0 and read.value == store.history.value_after(read.reader - 1, read.key)
 
-  prove remembers(store.chains[read.key], read)
+  read_is_guarded(store, read)
 
   serial.value_carries_over(store.history, read.key, read.writer, read.reader - 1)
 }
@@ -166,7 +184,17 @@ pub fn Store.restore(edit self, take change: Change) -> Bool {
 
   // It makes up no read that wasn't saved.
   claim every read in @history.reads.keys() {
-    (old @history).reads.has(read) or old change == :read(read.key, read.reader)
+    (old @history).reads.has(read)
+      or old change == :read(read.key, read.reader)
+      or old change == :scanned_overtaken(read.key, read.reader)
+  }
+
+  claim every read: Read {
+    not was_scanned(@history.scans, read)
+      or was_scanned((old @history).scans, read)
+      or (old change is :scanned(covered, reader)
+        and reader == read.reader
+        and covered.has(read.key))
   }
 
   @index = none
@@ -175,8 +203,8 @@ pub fn Store.restore(edit self, take change: Change) -> Bool {
     :wrote(key, writer, value) => {
       if writer > @last_number { return false }
       spec restored = @history.with_write(writer, key, value).with_commit(writer)
+      @catch_up(key)
       edit chain = @chains.get_or_insert_by(key, () => Chain.new())
-      chain.catch_up(@coverage.highest_scanner(key))
       if chain.has_committed(writer) or chain.write(writer, value) is not none { return false }
       chain.commit(writer)
       @history = proof_only(restored)
@@ -188,13 +216,14 @@ pub fn Store.restore(edit self, take change: Change) -> Bool {
     }
     :scanned_own(key, reader) => {
       if reader > @last_number { return false }
-      edit chain = @chains.get_or_insert_by(key, () => Chain.new())
-      chain.catch_up(@coverage.highest_scanner(key))
-      chain.note_writer(reader)
+      @catch_up(key)
+      @chains.get_or_insert_by(key, () => Chain.new()).note_writer(reader)
     }
     :scanned(covered, reader) => {
       if reader > @last_number { return false }
-      @coverage.add(covered, reader)
+      spec saved_singly = SpecSet.of(SpecMap.of(@chains).keys())
+        .filter(key => chain_at(@chains, key).highest_writer >= reader)
+      @cover(reader, covered, proof_only(saved_singly))
     }
   }
 
@@ -269,54 +298,19 @@ spec fn is_answer(outcome: ReadOutcome, latest: Version, reader: Int) -> Bool {
   }
 }
 
-// Reads every key that it covers, and returns those that have a value.
-pub fn Store.scan(edit self, reader: Number, range: Span, limit: Limit?) -> ScanOutcome {
-  require @open.has(reader)
-
-  if @index is none { @index = scan.index_of(@chains) }
-  outcome = scan.walk(@chains, @index else panic("it was just made"), reader, range, limit)
-  :found(rows, covered) = outcome else return outcome
-  for row in rows { @visit(reader, row.key) }
-  @coverage.add(covered, reader)
-  @unsaved.push(:scanned(covered, reader))
-  :found(rows.filter(row => row.value is not none), covered)
-}
-
-// Notes what a scan's span can't tell of a key that it stopped at.
-fn Store.visit(edit self, reader: Number, key: Str) {
-  edit chain = @chains[key]
-  if reader <= chain.highest_writer {
-    version = chain.latest_for(reader)
-    if version.writer == reader {
-      @unsaved.push(:scanned_own(key, reader))
-    } else if version.highest_reader < reader {
-      @unsaved.push(:scanned_overtaken(key, reader))
-    }
-
-    _ = chain.read(reader, :by_scan)
-  }
-
-  if chain.latest_for(reader).value is none and edit @index is some(keys) {
-    keys.put(key, scan.skippers(chain, reader))
-  }
-}
-
-// Returns any key's chain, with the marks of all the scans that have covered it.
-pub fn Store.chain_of(self, key: Str) -> Chain {
-  var chain = copy (@chains.get(key) else Chain.new())
-  chain.catch_up(@coverage.highest_scanner(key))
-  chain
-}
-
 // A value of none deletes the key. A write that's refused aborts its transaction.
 pub fn Store.write(edit self, writer: Number, key: Str, take value: Text?) -> Conflict? {
   require @open.has(writer)
+  spec was = chain_at(old @chains, key)
+  spec scanner = (old @coverage).highest(key)
   claim (result is not none)
-    == ((old self).chain_of(key).latest_for(writer).highest_reader > writer)
+    == (was.latest_for(writer).highest_reader > writer
+      or scanner > max(was.highest_writer, writer)
+        and was.latest_for(writer) == was.latest_for(scanner))
 
   // It's refused exactly when it would land between a real read and the version that was read.
-  claim (result is not none) == any read in (old @history).reads.keys() {
-    read.key == key and read.writer < writer < read.reader
+  claim (result is not none) == any read: Read {
+    (old @history).has_read(read) and read.key == key and read.writer < writer < read.reader
   }
 
   claim if result is none {
@@ -333,9 +327,8 @@ pub fn Store.write(edit self, writer: Number, key: Str, take value: Text?) -> Co
   }
 
   spec accepted = @history.with_write(writer, key, value)
-  edit chain = @chains.get_or_insert_by(key, () => Chain.new())
-  chain.catch_up(@coverage.highest_scanner(key))
-  conflict = chain.write(writer, value)
+  @catch_up(key)
+  conflict = @chains.get_or_insert_by(key, () => Chain.new()).write(writer, value)
   if conflict is none {
     if edit @index is some(keys) { keys.put(key, nobody) }
     _ = @open[writer].add(key)
@@ -462,6 +455,7 @@ fn finish_writes(edit chains: Map<Text, Chain>, keys: Set<Text>, writer: Number,
 
 spec fn is_finished(before: Chain, after: Chain, writer: Number, ending: Ending) -> Bool {
   keeps_others(before, after, writer)
+    and keeps_scans(before, after, writer)
     and (every version in after.versions {
       version.writer != writer or (ending == :commit and version.is_committed)
     })

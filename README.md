@@ -51,6 +51,7 @@ remembered like any other.
 |-|-|
 | `NAME: begin` | Starts a transaction in that session, with the next number |
 | `NAME: read KEY` | Reads, or waits if the version is another transaction's and unfinished. The session's later lines wait with it |
+| `NAME: scan [prefix P] [from A \| after A] [before B] [limit N]` | Reads a range of keys (see Scans) |
 | `NAME: write KEY VALUE` | Writes the rest of the line |
 | `NAME: delete KEY` | Writes a version that holds nothing |
 | `NAME: commit`, `NAME: abort` | Ends the transaction |
@@ -61,8 +62,50 @@ The exit code is 1 for a mistake in the script, 2 for wrong arguments or a scrip
 read, 3 if the store is missing, in use, replaced, damaged or can't be saved, and 4 if output was
 lost. Refusals and aborts aren't errors.
 
+## Scans
+A scan prints the keys that have a value for its transaction, in byte order: those that start with P,
+are at least A (`from`) or above it (`after`), and are below B. It stops after N, from 1 to 1000000000.
+Here two sessions each make sure that a room is free, and only one gets to book it:
+
+    ./tsorder run rooms <<'END'
+    ann: begin
+    bob: begin
+    ann: scan prefix room1/
+    bob: scan prefix room1/
+    ann: write room1/ann noon
+    bob: write room1/bob noon
+    bob: scan prefix room1/ limit 10
+    bob: commit
+    show room1/zoe
+    END
+
+prints
+
+    ann #1 begins
+    bob #2 begins
+    ann #1 ends its scan: 0 found
+    bob #2 ends its scan: 0 found
+    ann #1 is refused and aborts: #2 has already read room1/ann from #0
+    bob #2 writes room1/bob = "noon"
+    bob #2 reads room1/bob = "noon" from #2
+    bob #2 ends its scan: 1 found
+    bob #2 commits
+    room1/zoe
+      #0 nothing, read by #2
+
+A scan counts as a read of every key in its range, written or not. If it finds N keys, that only goes
+as far as the last of them. If one of those reads would wait, the scan waits without having read
+anything, and then starts afresh. It adds no key to those that a bare `show` lists.
+
+A run's first scan sorts the keys, which for a million took under 2 s and about 200 MB. From then on,
+writes keep them in order, at about 5 microseconds each. On that store, 100,000 scans of ten keys mixed
+with 100,000 new keys took 6 s, and reopening it took 1 s. Scans jump over deleted keys. But a slow
+transaction's scan may have to visit, and save a mark for, each key that it covers and that a higher
+number has written. And one that waits many times goes over its keys again each time.
+
 ## Files and size
-STORE/journal has every committed write and every rise in a version's highest reader. STORE/head has
+STORE/journal has every committed write, what each scan covered, and the reads that left a mark. Once
+it has a scan, builds from before there were scans take it for damaged. STORE/head has
 the last number given, and the size and checksum of the part of the journal that counts.
 STORE/witness is written after the head, and says how far it went, so that an earlier head isn't taken
 for the latest. A batch of lines is saved first and printed afterward.
@@ -89,9 +132,14 @@ Of the store in memory, for any sequence of calls:
   the transaction's own last write, or else the value that such a run would have reached just before
   it, whatever commits later. Each key's committed versions hold what that run would have left.
   src/serial.stet defines the run.
-- A write is refused exactly when a higher number has really read the version it would follow, or such
-  a read was restored. A refusal leaves none of its transaction's writes.
+- A write is refused exactly when a higher number has really read the version it would follow, singly or
+  by a scan, or such a read was restored. A refusal leaves none of its transaction's writes.
 - A read waits exactly when its version is another's and unfinished, and only for a lower number.
+- A scan finds just the covered keys that have a value in that run, with its own changes on top, in
+  order and up to its limit. It counts as a read of every key that it covers and of no other, so its
+  answer holds whatever commits later.
+- A scan waits exactly when reading its keys singly would, for the same writer, and has then read nothing.
+- Each part of a range keeps exactly the keys that it should.
 - A commit keeps all of its transaction's writes, and an abort leaves none. No committed version is
   ever changed or dropped.
 - No step ends another transaction, or changes its unfinished values.
@@ -99,7 +147,8 @@ Of the store in memory, for any sequence of calls:
 
 Of saving:
 - A commit lists all of its writes to be saved, and nothing else lists a write. A read is listed when it
-  raises a committed version's highest reader.
+  raises the mark that a committed version holds, or is the first to find its key at #0. A scan lists
+  the range that it covered.
 - A run prints a batch only after everything on that list has been saved, with the last number given.
   It prints nothing after a failed save.
 - A save adds exactly those changes to the journal and syncs it, then replaces the head with one whose
@@ -120,6 +169,9 @@ a crash or say what the files hold afterward.
   aren't reused. Simulations try kills, power cuts and disk failures at the file operations, under
   scripts that read, write, delete, wait, abort and are refused. The store has to come back as it was at
   the last printed line or a later one. A script kills the built program during the same kinds of step.
+- That a scan saves enough to restore its marks, including on keys that it or a higher number has
+  written. Random scripts with scans are judged as single reads, across restarts and the same faults.
+- Which keys a bare `show` lists, and that scans stay quick at full size.
 - That one run has a store at a time, and that `show` is right during a run.
 - That a command keeps to one store if another takes its name, and that a run then stops.
 - That a run leaves a linked copy of its store alone, and that a new store overwrites no file.
@@ -127,5 +179,5 @@ a crash or say what the files hold afterward.
   earlier heads. The witness's own bytes, and its sync, are only tested.
 
 ## What's checked at run time
-Every load compares the checksums, and replays the journal under the store's rules. Every read, write,
-commit and abort checks that its transaction is open.
+Every load compares the checksums, and replays the journal under the store's rules. Every read, scan,
+write, commit and abort checks that its transaction is open.

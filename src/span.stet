@@ -52,12 +52,8 @@ fn just_after(key: Str) -> List<u8> {
 proof fn nothing_comes_between(key: [u8], other: [u8]) {
   claim other.less(key + [0]) == not key.less(other)
 
-  less_past(other, key + [0], 0)
-  less_past(key, other, 0)
   if key.size > 0 and other.size > 0 and key[0] == other[0] {
     nothing_comes_between(key[1..], other[1..])
-    less_past(other, key + [0], 1)
-    less_past(key, other, 1)
   }
 }
 
@@ -65,12 +61,8 @@ proof fn prefixed_are_adjacent(prefix: [u8], key: [u8]) {
   require every byte in key { byte < top_byte }
   claim key.starts_with(prefix) == (not key.less(prefix) and key.less(prefix + [top_byte]))
 
-  less_past(key, prefix + [top_byte], 0)
-  less_past(key, prefix, 0)
   if prefix.size > 0 and key.size > 0 and prefix[0] == key[0] {
     prefixed_are_adjacent(prefix[1..], key[1..])
-    less_past(key, prefix + [top_byte], 1)
-    less_past(key, prefix, 1)
   }
 }
 

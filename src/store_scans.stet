@@ -243,10 +243,6 @@ proof fn new_scan_is_honored(store: Store, made: Scan, key: Text) {
   )
 
   latest_is_last_write(store, made.reader, key)
-  prove every read: Read {
-    was_scanned(store.history.scans + [made], read)
-      == (was_scanned(store.history.scans, read) or made.counts_as(read))
-  }
 }
 
 // Marks the key's chain for the scans that left only their spans. That has to come before a write.

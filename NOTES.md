@@ -1,7 +1,10 @@
 # Notes
 
 ## Open questions about the spec
-None.
+- Should a read at a point refuse a slow writer above that point? If #5 reads x at #2 and gets #1's
+  version, a write by #3 couldn't change the answer. SPEC.md's first sentence would let it through, but
+  its rule on refusals (rule 2) wouldn't, since #5 has read the version it would follow. For now it's
+  refused.
 
 ## Rules that must always hold
 1. Committed results are those of running the transactions one at a time, in number order.
@@ -17,6 +20,9 @@ None.
 9. A scan finds exactly what it would in the run of rule 1, with its own changes on top. No slow writer
    can later add, change or remove a key in that answer.
 10. A scan causes no refusal or wait that reading the covered keys singly wouldn't.
+11. A read at an earlier point finds what the key holds at that point in the run of rule 1. No slow
+    writer can later change that answer.
+12. A read at a point changes no value, and its transaction's later steps happen at its own number.
 
 ## Other rules
 - A refused write aborts its whole transaction.
@@ -33,6 +39,12 @@ None.
 - Where a scan covers its transaction's own write or delete, it reads that version and not the one
   below. So a slow writer can still slip in there, and an abort leaves no mark on that key.
 - A scan's limit may have leading zeros, but no sign.
+- A transaction can read at any point from 0 to its own number, where it's a plain read. A higher one is
+  out of place, however many digits it has, and even if that number has committed (rule 1).
+- A read at a point waits if its version is another's and unfinished, and prints the wait as a plain
+  read does. It marks that version alone, with the reader's number and not the point.
+- A transaction that has written a key can write it again and commit, even if a read at a point has
+  since marked the version below.
 - After a refusal, the session's steps are printed as skipped until its `commit`, `abort` or `begin`.
 - A reader waits for the writer that it met, even if a nearer version commits meanwhile.
 - Sessions that are set free resume lowest number first, each until it waits again or has no lines left.

@@ -10,8 +10,9 @@ pub data Version {
   highest_reader: Number = 0,  // 0 if nobody has read it
 }
 
-// What a transaction was told when it read a version that wasn't its own.
-pub data PastRead { reader: Number, writer: Number, value: Text? }
+// What a transaction was told when it read a version that wasn't its own. A plain read's point is
+// its reader's number.
+pub data PastRead { reader: Number, point: Number, writer: Number, value: Text? }
 
 // The first version is always number 0's, and holds nothing. A read that finds nothing marks it, so
 // such a read needs no rule of its own.
@@ -46,8 +47,12 @@ spec fn is_in_order(versions: [Version]) -> Bool {
   }
 }
 
+spec fn is_backward(past: PastRead) -> Bool {
+  past.writer < past.reader and past.writer <= past.point <= past.reader
+}
+
 spec fn saw_committed(versions: [Version], past: PastRead) -> Bool {
-  past.writer < past.reader and any version in versions {
+  is_backward(past) and any version in versions {
     version.writer == past.writer
       and version.value == past.value
       and version.is_committed
@@ -57,7 +62,7 @@ spec fn saw_committed(versions: [Version], past: PastRead) -> Bool {
 
 spec fn missed_no_write(versions: [Version], past: PastRead) -> Bool {
   every version in versions {
-    version.writer <= past.writer or version.writer >= past.reader
+    version.writer <= past.writer or version.writer > past.point or version.writer == past.reader
   }
 }
 
@@ -65,7 +70,7 @@ spec fn missed_no_write(versions: [Version], past: PastRead) -> Bool {
 // chain has caught up with `scanner`.
 pub spec fn Chain.guards(self, past: PastRead, scanner: Number) -> Bool {
   opaque
-  past.writer < past.reader and missed_no_write(@versions, past) and any version in @versions {
+  is_backward(past) and missed_no_write(@versions, past) and any version in @versions {
     version.writer == past.writer
       and version.value == past.value
       and version.is_committed
@@ -110,7 +115,18 @@ fn Chain.position_for(self, number: Number) -> Int {
 pub fn Chain.latest_for(self, number: Number) -> read Version { @versions[@position_for(number)] }
 
 pub fn Chain.read(edit self, reader: Number, access: Access = :by_name) -> ReadOutcome {
-  spec latest = old @latest_for(reader)
+  @read_at(reader, reader, access)
+}
+
+// The point chooses the version, but the mark that's left there is the reader's.
+pub fn Chain.read_at(
+  edit self,
+  reader: Number,
+  point: Number,
+  access: Access = :by_name,
+) -> ReadOutcome {
+  require point <= reader
+  spec latest = old @latest_for(point)
   claim (result is :found(_, _)) == (latest.is_committed or latest.writer == reader)
   claim if result is :must_wait(writer) {
     writer == latest.writer and writer < reader and identical(self, old self)
@@ -119,7 +135,7 @@ pub fn Chain.read(edit self, reader: Number, access: Access = :by_name) -> ReadO
   claim if result is :found(writer, value) { writer == latest.writer and value == latest.value }
   claim @past_reads
     == if result is :found(writer, value) and writer != reader {
-      old @past_reads + [PastRead { reader, writer, value }]
+      old @past_reads + [PastRead { reader, point, writer, value }]
     } else {
       old @past_reads
     }
@@ -138,14 +154,14 @@ pub fn Chain.read(edit self, reader: Number, access: Access = :by_name) -> ReadO
   claim only_adds_marks(old self, self)
   claim @was_missed == (old @was_missed or (access == :by_name and latest.writer == 0))
 
-  at = @position_for(reader)
+  at = @position_for(point)
   Version { writer, value, is_committed, highest_reader } = copy @versions[at]
   if not is_committed and writer != reader { return :must_wait(writer) }
 
   @versions[at].highest_reader = max(highest_reader, reader)
   if writer == 0 and access == :by_name { @was_missed = true }
   if writer != reader {
-    @past_reads = proof_only(@past_reads + [PastRead { reader, writer, value }])
+    @past_reads = proof_only(@past_reads + [PastRead { reader, point, writer, value }])
   }
 
   :found(writer, value)
@@ -171,7 +187,8 @@ pub spec fn Chain.is_caught_up_from(self, before: Chain, scanner: Number) -> Boo
     highest_reader: max(last.highest_reader, scanner),
   })
     and @past_reads
-      == before.past_reads + [PastRead { reader: scanner, writer: last.writer, value: last.value }]
+      == before.past_reads
+        + [PastRead { reader: scanner, point: scanner, writer: last.writer, value: last.value }]
     and @was_missed == before.was_missed
 }
 
@@ -188,8 +205,16 @@ pub fn Chain.write(edit self, writer: Number, take value: Text?) -> Conflict? {
   spec latest = old @latest_for(writer)
   claim (result is not none) == (latest.highest_reader > writer)
 
-  // It's refused exactly when it would land between a reader and the version that it was given.
-  claim (result is not none) == any past in old @past_reads { past.writer < writer < past.reader }
+  // It's refused exactly when a higher number was given the version that it would follow.
+  claim (result is not none) == any past in old @past_reads {
+    past.writer == latest.writer and past.writer < writer < past.reader
+  }
+
+  // So it never changes what a reader was told.
+  claim every past in old @past_reads {
+    if past.writer < writer <= past.point and writer != past.reader { result is not none }
+  }
+
   claim if result is some(conflict) {
     conflict.writer == latest.writer
       and conflict.reader == latest.highest_reader

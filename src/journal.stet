@@ -229,8 +229,18 @@ fn restore(folder: io.Folder, head: Head) -> Store {
 
   saved = file.read_exact(0, head.journal_size) else fail Problem.short_journal
   if crc.crc32c(0, saved) != head.journal_checksum { fail Problem.bad_journal }
+
+  var earlier_reads = List<Change>()  // Store.restore needs these last.
   while at < saved.size {
     change = bytes.try_decode_at<Change>(saved, edit at) else fail Problem.bad_journal
+    if change is :read_earlier(_, _, _, _) {
+      earlier_reads.push(change)
+    } else if not store.restore(change) {
+      fail Problem.bad_journal
+    }
+  }
+
+  for change in take earlier_reads {
     if not store.restore(change) { fail Problem.bad_journal }
   }
 

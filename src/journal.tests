@@ -57,6 +57,24 @@ test "a journal that breaks the rules is reported, even if its checksum is right
   expect load("db") fails Problem.bad_journal
 }
 
+test "a write that was unfinished when a read went below it is restored, and so is the mark" {
+  var (journal, store) = open("db")
+  (writer, reader) = (store.begin(), store.begin())
+  expect store.write(writer, "x", "first") is none
+  expect store.read_at(reader, "x", point: 0) == :found(0, none)
+  expect store.write(writer, "x", "second") is none
+  store.commit(writer)
+  journal.save(store.take_unsaved(), store.last_number)
+  expect load("db").chains["x"].versions == store.chains["x"].versions
+}
+
+test "a read at a point that could never have been made is reported" {
+  var (journal, _) = open("db")
+  (reader, point, writer) = each((4, 1, 1), (2, 2, 1), (2, 3, 1), (3, 1, 0), (3, 2, 2))
+  journal.save([:read_earlier("x", reader, point, writer), :wrote("x", 1, "1")], 3)
+  expect load("db") fails Problem.bad_journal
+}
+
 test "a lost file isn't taken for an empty store" {
   _ = commit_one("a")
   (name, expected) = each(("head", Problem.missing_head), ("journal", Problem.short_journal))

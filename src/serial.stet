@@ -3,8 +3,9 @@
 import ./chain { Number }
 import ./span { Span }
 
-// What a transaction was told of a key that it hadn't written yet, and who wrote that.
-pub data Read { reader: Number, key: Text, writer: Number, value: Text? }
+// What a transaction was told of a key, and which other one wrote that. A plain read's point is its
+// reader's number.
+pub data Read { reader: Number, point: Number, key: Text, writer: Number, value: Text? }
 
 // A scan, with the writes that had been made by then. Only a restored one leaves out any keys,
 // since its reads of those were saved singly.
@@ -23,11 +24,12 @@ pub spec fn Scan.counts_as(self, read: Read) -> Bool {
     and is_of_last_write(read, @writes)
 }
 
-// Whether the read found the last of these writes up to its own number, and that was another's.
+// Whether it's a plain read of the last of these writes up to its number, and that was another's.
 pub spec fn is_of_last_write(read: Read, writes: SpecMap<(Number, Text), Text?>) -> Bool {
   opaque
   source = (read.writer, read.key)
   read.writer < read.reader
+    and read.point == read.reader
     and (if read.writer == 0 {
       read.value is none
     } else {

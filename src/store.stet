@@ -20,6 +20,8 @@ pub type Change =
   // These come before their scan's span, for the keys where it doesn't tell which version was read.
   | scanned_own(key: Text, reader: Number)        // The reader had written the key.
   | scanned_overtaken(key: Text, reader: Number)  // A higher number had.
+  // A read at a point below the reader's number, which found this writer's version.
+  | read_earlier(key: Text, reader: Number, point: Number, writer: Number)
 
 pub Change is Bytes { is_saved = true }
 
@@ -95,7 +97,13 @@ spec fn holds_only(chain: Chain, key: Text, history: History) -> Bool {
         and history.writes[(version.writer, key)] == version.value
   })
     and every past in chain.past_reads {
-      history.has_read(Read { reader: past.reader, key, writer: past.writer, value: past.value })
+      history.has_read(Read {
+        reader: past.reader,
+        point: past.point,
+        key,
+        writer: past.writer,
+        value: past.value,
+      })
     }
 }
 
@@ -106,7 +114,7 @@ spec fn has_version(chain: Chain, writer: Int) -> Bool {
 spec fn remembers(chain: Chain, read: Read) -> Bool { chain.past_reads.has(past_of(read)) }
 
 spec fn past_of(read: Read) -> PastRead {
-  PastRead { reader: read.reader, writer: read.writer, value: read.value }
+  PastRead { reader: read.reader, point: read.point, writer: read.writer, value: read.value }
 }
 
 spec fn keeps_history(before: Chain, after: Chain) -> Bool {
@@ -133,15 +141,16 @@ spec fn spares_others(before: Store, after: Store, number: Number) -> Bool {
     }
 }
 
-// Rules 1 and 9, for reads. Each got what it would have if the committed transactions had run one
-// at a time, in number order. That holds of every store, so it stays true whatever commits later.
+// Rules 1, 9 and 11, for reads. Each got what it would have if the committed transactions had run
+// one at a time, in number order. That holds of every store, so it's true whatever commits later.
 pub proof fn reads_are_serial(store: Store, read: Read) {
   require store.history.has_read(read)
-  claim read.reader > 0 and read.value == store.history.value_after(read.reader - 1, read.key)
+  claim read.reader > 0 and read.point <= read.reader
+  claim read.value == store.history.value_after(min(read.point, read.reader - 1), read.key)
 
   read_is_guarded(store, read)
 
-  serial.value_carries_over(store.history, read.key, read.writer, read.reader - 1)
+  serial.value_carries_over(store.history, read.key, read.writer, min(read.point, read.reader - 1))
 }
 
 // Rule 1, for what's stored. At any point in that order, a key's latest committed version holds
@@ -166,7 +175,7 @@ pub fn Store.new(last_number: Number = 0) -> Store {
   Store { last_number }
 }
 
-// Returns the changes since the last call, in the order that `restore` needs them.
+// Returns the changes since the last call, in the order that they were made.
 pub fn Store.take_unsaved(edit self) -> List<Change> {
   claim result == old @unsaved and identical(self, Store { ..old self, unsaved: [] })
 
@@ -175,6 +184,10 @@ pub fn Store.take_unsaved(edit self) -> List<Change> {
 
 // Repeats a saved change, under the same rules as when it was made. Returns false if it breaks
 // them.
+//
+// Changes have to come in order, except that those of `read_earlier` go last. Such a read doesn't
+// wait for an unfinished write above its point, and its mark would refuse that write, which is
+// saved later.
 pub fn Store.restore(edit self, take change: Change) -> Bool {
   require @open.is_empty()
   claim @open.is_empty() and @last_number == old @last_number and @unsaved == old @unsaved
@@ -185,8 +198,10 @@ pub fn Store.restore(edit self, take change: Change) -> Bool {
   // It makes up no read that wasn't saved.
   claim every read in @history.reads.keys() {
     (old @history).reads.has(read)
-      or old change == :read(read.key, read.reader)
-      or old change == :scanned_overtaken(read.key, read.reader)
+      or old change == :read_earlier(read.key, read.reader, read.point, read.writer)
+      or read.point == read.reader
+        and (old change == :read(read.key, read.reader)
+          or old change == :scanned_overtaken(read.key, read.reader))
   }
 
   claim every read: Read {
@@ -212,7 +227,14 @@ pub fn Store.restore(edit self, take change: Change) -> Bool {
     :read(key, reader) | :scanned_overtaken(key, reader) => {
       if reader > @last_number { return false }
       outcome = @chains.get_or_insert_by(key, () => Chain.new()).read(reader, access)
-      @history = proof_only(after_read(@history, reader, key, outcome))
+      @history = proof_only(after_read(@history, reader, reader, key, outcome))
+    }
+    :read_earlier(key, reader, point, writer) => {
+      if not (point < reader <= @last_number) { return false }
+      edit chain = @chains.get_or_insert_by(key, () => Chain.new())
+      if chain.latest_for(point).writer != writer { return false }
+      outcome = chain.read_at(reader, point)
+      @history = proof_only(after_read(@history, reader, point, key, outcome))
     }
     :scanned_own(key, reader) => {
       if reader > @last_number { return false }
@@ -241,19 +263,24 @@ pub fn Store.begin(edit self) -> Number {
 }
 
 pub fn Store.read(edit self, reader: Number, key: Str) -> ReadOutcome {
-  require @open.has(reader)
+  @read_at(reader, key, reader)
+}
+
+// Finds what the key holds after the transactions up to and including `point`.
+pub fn Store.read_at(edit self, reader: Number, key: Str, point: Number) -> ReadOutcome {
+  require @open.has(reader) and point <= reader
   claim @open.has(reader) and spares_others(old self, self, reader)
 
   // A reader only waits for an open transaction with a lower number, so waits can't form a cycle.
   claim if result is :must_wait(writer) { writer < reader and @open.has(writer) }
-  claim is_answer(result, @chains[key].latest_for(reader), reader)
+  claim is_answer(result, @chains[key].latest_for(point), reader)
   claim if result is :found(writer, value) {
-    writer == reader or @chains[key].past_reads.has(PastRead { reader, writer, value })
+    writer == reader or @chains[key].past_reads.has(PastRead { reader, point, writer, value })
   }
 
-  // It's told its own last write, if it has made one. Any other answer goes into the history.
-  claim identical(@history, after_read(old @history, reader, key, result))
-  claim if @history.writes.has((reader, key)) {
+  // At its own number, it's told its own last write, if any. Other answers go into the history.
+  claim identical(@history, after_read(old @history, reader, point, key, result))
+  claim if point == reader and @history.writes.has((reader, key)) {
     result == :found(reader, @history.writes[(reader, key)])
   } else {
     not (result is :found(writer, _) and writer == reader)
@@ -261,30 +288,48 @@ pub fn Store.read(edit self, reader: Number, key: Str) -> ReadOutcome {
 
   // It's listed for saving if it raises a committed version's mark, or is the key's first miss.
   spec before = (old @chains).get(key) else Chain.new()
-  spec was = before.latest_for(reader)
+  spec was = before.latest_for(point)
   claim @unsaved
     == if (was.is_committed and was.highest_reader < reader)
         or (was.writer == 0 and not before.was_missed) {
-          old @unsaved + [Change.read(key, reader)]
+          old @unsaved + [
+            if point == reader {
+              Change.read(key, reader)
+            } else {
+              Change.read_earlier(key, reader, point, was.writer)
+            },
+          ]
         } else {
           old @unsaved
         }
 
   edit chain = @chains.get_or_insert_by(key, () => Chain.new())
-  version = chain.latest_for(reader)
+  version = chain.latest_for(point)
   is_first_miss = version.writer == 0 and not chain.was_missed
   if (version.is_committed and version.highest_reader < reader) or is_first_miss {
-    @unsaved.push(:read(key, reader))
+    @unsaved.push(
+      if point == reader {
+        :read(key, reader)
+      } else {
+        :read_earlier(key, reader, point, version.writer)
+      }
+    )
   }
 
-  outcome = chain.read(reader)
-  @history = proof_only(after_read(@history, reader, key, outcome))
+  outcome = chain.read_at(reader, point)
+  @history = proof_only(after_read(@history, reader, point, key, outcome))
   outcome
 }
 
-spec fn after_read(history: History, reader: Number, key: Text, outcome: ReadOutcome) -> History {
+spec fn after_read(
+  history: History,
+  reader: Number,
+  point: Number,
+  key: Text,
+  outcome: ReadOutcome,
+) -> History {
   if outcome is :found(writer, value) and writer != reader {
-    history.with_read(Read { reader, key, writer, value })
+    history.with_read(Read { reader, point, key, writer, value })
   } else {
     history
   }
@@ -308,9 +353,19 @@ pub fn Store.write(edit self, writer: Number, key: Str, take value: Text?) -> Co
       or scanner > max(was.highest_writer, writer)
         and was.latest_for(writer) == was.latest_for(scanner))
 
-  // It's refused exactly when it would land between a real read and the version that was read.
+  // It's refused exactly when a higher number has really read the version that it would follow.
   claim (result is not none) == any read: Read {
-    (old @history).has_read(read) and read.key == key and read.writer < writer < read.reader
+    (old @history).has_read(read)
+      and read.key == key
+      and read.writer < writer < read.reader
+      and read.writer == was.latest_for(writer).writer
+  }
+
+  // So it never changes what a reader was told.
+  claim every read: Read {
+    if (old @history).has_read(read) and read.key == key and read.writer < writer <= read.point {
+      writer == read.reader or result is not none
+    }
   }
 
   claim if result is none {
@@ -398,6 +453,7 @@ spec fn is_change_of(change: Change, history: History, number: Number) -> Bool {
       and history.writes[(writer, key)] == value
     :read(key, reader) => reader == number and history.writes.has((reader, key))
     :scanned(_, _) | :scanned_own(_, _) | :scanned_overtaken(_, _) => false
+    :read_earlier(_, _, _, _) => false
   }
 }
 

@@ -121,3 +121,32 @@ test "only a read by name counts as a miss, even if it raises no mark" {
   expect store.read(reader, "x") == :found(0, none)
   expect store.chain_of("x").was_missed and store.restarted().chain_of("x").was_missed
 }
+
+test "a read at a point waits only for the version there, and passes over its own write" {
+  var store = Store.new()
+  (first, second, reader) = (store.begin(), store.begin(), store.begin())
+  for writer in [first, second, reader] { expect store.write(writer, "x", "v{writer}") is none }
+  expect store.read_at(reader, "x", point: first) == :must_wait(first)
+  expect store.marks_of("x") == [0, 0, 0, 0]
+
+  store.commit(first)
+  expect store.read_at(reader, "x", point: first) == :found(first, "v1")
+  expect store.marks_of("x") == [0, reader, 0, 0]
+  expect store.read(reader, "x") == :found(reader, "v3")
+}
+
+test "a read at a point refuses just the slow writers that would follow its version" {
+  var store = Store.new()
+  for _ in 1..=7 { _ = store.begin() }
+  for writer in [2, 5] {
+    expect store.write(writer, "x", "v{writer}") is none
+    store.commit(writer)
+  }
+
+  expect store.read_at(7, "x", point: 3) == :found(2, "v2")
+  for slow in [3, 4] {
+    expect store.write(slow, "x", "late") == Conflict { writer: 2, reader: 7 }
+  }
+
+  for slow in [1, 6] { expect store.write(slow, "x", "late") is none }
+}

@@ -172,7 +172,7 @@ fn Store.visit(edit self, reader: Number, key: Text) {
     }
 
     outcome = chain.read(reader, :by_scan)
-    @history = proof_only(after_read(@history, reader, key, outcome))
+    @history = proof_only(after_read(@history, reader, reader, key, outcome))
   }
 
   prove chain.is_ready_for(reader)
@@ -183,7 +183,7 @@ fn Store.visit(edit self, reader: Number, key: Text) {
 
 proof fn latest_is_last_write(store: Store, reader: Number, key: Text) {
   spec latest = chain_at(store.chains, key).latest_for(reader)
-  spec found = Read { reader, key, writer: latest.writer, value: latest.value }
+  spec found = Read { reader, point: reader, key, writer: latest.writer, value: latest.value }
   claim serial.is_of_last_write(found, store.history.writes) == (latest.writer < reader)
   claim every read: Read {
     if read.reader == reader

@@ -13,6 +13,8 @@ fn outcome_text(outcome: Outcome) -> Text {
   match outcome {
     :began => "begins"
     :read(key, writer, value) => "reads {key} = {value_text(value)} from #{writer}"
+    :read_at(key, point, writer, value) =>
+      "reads {key} at #{point} = {value_text(value)} from #{writer}"
     :ended_scan(found) => "ends its scan: {found} found"
     :waited(key, writer) => "waits for #{writer} to read {key}"
     :wrote(key, none) => "deletes {key}"
@@ -30,6 +32,7 @@ fn action_text(action: Action) -> Text {
   match action {
     :begin => "begin"
     :read(key) => "read {key}"
+    :read_at(key, digits) => "read {key} at #{digits}"
     :scan(_, _) => "scan"
     :write(key, none) => "delete {key}"
     :write(key, _) => "write {key}"

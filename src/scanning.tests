@@ -1,17 +1,6 @@
 // These tests run scripts with scans through the real main.
-import server/scenarios { CommandResult, run_command }
-import ./main
-
-fn with_tool(scene: fn()) { scenarios.run(main.main, autostart: false, scene) }
-
-// The script's lines may be separated by semicolons.
-fn check(script: Str, output: Str, mistake: Str? = none) {
-  expect run_command("run db", input: script.replace(";", "\n")) == CommandResult {
-    exit_code: if mistake is none { 0 } else { 1 },
-    stdout: "{output}\n",
-    stderr: if mistake is some(message) { "tsorder: {message}\n" } else { "" },
-  }
-}
+import server/scenarios
+import ./transcript { check, with_tool }
 
 test "a scan finds its own changes and no later ones, in byte order" with scenarios {
   with_tool(() => {

@@ -5,6 +5,7 @@ import ./span { Span }
 pub type Action =
   | begin
   | read(key: Text)
+  | read_at(key: Text, digits: Text)  // They have no leading zeros, but may not fit in an Int.
   | scan(range: Span, limit: Limit?)
   | write(key: Text, value: Text?)  // A delete is a write of none.
   | commit
@@ -22,6 +23,7 @@ pub table Mistake | message: Str {
   no_key          | "expected a key"
   no_value        | "expected a value after the key"
   extra_words     | "there are too many words"
+  bad_point       | "expected read KEY at N, where N is digits alone"
   bad_scan        | "expected scan [prefix P] [from A | after A] [before B] [limit N]"
   bad_limit       | "expected a limit from 1 to 1000000000"
 }
@@ -48,7 +50,7 @@ fn parse_action(text: Str) -> Action {
     "begin" => :begin
     "commit" => :commit
     "abort" => :abort
-    "read" => :read(only_key(operands))
+    "read" => parse_read(operands)
     "scan" => parse_scan(operands)
     "delete" => :write(only_key(operands), none)
     "write" => {
@@ -59,6 +61,16 @@ fn parse_action(text: Str) -> Action {
     }
     else => fail Mistake.unknown_action
   }
+}
+
+fn parse_read(operands: Str) -> Action {
+  (key, rest) = cut_word(operands)
+  (keyword, digits) = cut_word(rest)
+  if keyword != "at" { return :read(only_key(operands)) }
+  if digits.is_empty() or not digits.bytes.all(byte => byte.is_digit()) { fail Mistake.bad_point }
+
+  start = digits.bytes.find_where(byte => byte != '0') else (digits.size - 1)
+  :read_at(key, digits[start..])
 }
 
 fn parse_scan(operands: Str) -> Action {

@@ -44,6 +44,22 @@ test "each mistake in a scan" {
   }
 }
 
+test "a point is digits alone, and any word can be its key" {
+  expect parse_line("a: read  at\tat 0010 \r") == :step("a", :read_at("at", "10"))
+  expect parse_line("a: read x at {each("0", "000")}") == :step("a", :read_at("x", "0"))
+  for point in ["", "+1", "-1", "#1", "1_0", "1.0", "one", "１", "1 2", "1 at 2", "at 1"] {
+    expect parse_line("a: read x at {point}") fails :bad_point
+  }
+}
+
+test "only a read takes a point, and only after its key" {
+  expect parse_line("a: write x at 1") == :step("a", :write("x", "at 1"))
+  expect parse_line("a: scan at 1") fails :bad_scan
+  for step in ["read at 1", "read x AT 1", "read x y at 1", "delete x at 1", "begin at 1"] {
+    expect parse_line("a: {step}") fails :extra_words
+  }
+}
+
 test "no line causes a panic" (start: Bool, line: Text) {
   _ = parse_line(if start { "ann: write {line}" } else { line }) catch _ { return }
 }

@@ -9,6 +9,7 @@ pub data Event { session: Text, number: Number, outcome: Outcome }
 pub type Outcome =
   | began
   | read(key: Text, writer: Number, value: Text?)
+  | read_at(key: Text, point: Number, writer: Number, value: Text?)
   | ended_scan(found: Int)  // Each key that it found came before, as a read.
   | waited(key: Text, writer: Number)
   | wrote(key: Text, value: Text?)
@@ -112,6 +113,15 @@ fn Sessions.perform_in(edit self, name: Str, number: Number, step: Step) -> Outc
       :found(writer, value) => :read(key, writer, value)
       :must_wait(writer) => @wait(number, key, writer)
     }
+    :read_at(key, digits) => {
+      point = point_for(number, digits) else fail step.out_of_place(
+        "{name} #{number} can't read at #{digits}, which comes after it"
+      )
+      match @store.read_at(number, key, point) {
+        :found(writer, value) => :read_at(key, point, writer, value)
+        :must_wait(writer) => @wait(number, key, writer)
+      }
+    }
     :scan(range, limit) => match @store.scan(number, range, limit) {
       :found(rows, _) => {
         for row in rows {
@@ -142,6 +152,12 @@ fn Sessions.perform_in(edit self, name: Str, number: Number, step: Step) -> Outc
       :aborted
     }
   }
+}
+
+// Returns none for a point above the reader's number. In number order, that's yet to happen.
+fn point_for(reader: Number, digits: Str) -> Number? {
+  point = try Number.of(try digits.parse_digits(10))
+  if point <= reader { point } else { none }
 }
 
 fn Sessions.wait(edit self, reader: Number, key: Str, writer: Number) -> Outcome {

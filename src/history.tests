@@ -21,6 +21,7 @@ data Access {
   is_write: Bool,
   from: Int = 0,
   is_scan: Bool = false,
+  earlier_point: Int? = none,
 }
 
 type Judge {
@@ -109,9 +110,18 @@ fn Judge.hear(edit self, line: Str, script_steps: [Text]) -> Bool {
       @accesses.push(Access { number, key, value, is_write: false, from })
       step = "read {key}"
     }
+    ["reads", key, "at", at, "=", value, "from", source] => {
+      (point, from) = (number_in(at), number_in(source))
+      expect from == @writer_for(point, key) and value == @value_of(from, key)
+      expect from == number or not @open.has(from)
+      earlier_point: Int? = if point < number { point } else { none }
+      @accesses.push(Access { number, key, value, is_write: false, from, earlier_point })
+      step = "read {key} at {point}"
+    }
     ["waits", "for", source, "to", "read", key] => {
       writer = number_in(source)
-      expect writer == @writer_for(number, key) and writer != number and @open.has(writer)
+      point = script_steps[0].cut_text(" at ").1?.to_int() else number
+      expect writer == @writer_for(point, key) and writer != number and @open.has(writer)
       @waits_for[number] = writer
       return false
     }
@@ -132,7 +142,7 @@ fn Judge.hear(edit self, line: Str, script_steps: [Text]) -> Bool {
     }
     ["skips", ..] => {
       expect not @open.has(number) and not @committed.has(number)
-      expect script_steps[0].starts_with(words[3..].join(" "))
+      expect script_steps[0].replace(" at ", " at #").starts_with(words[3..].join(" "))
       return true
     }
     ["commits"] => {
@@ -157,8 +167,11 @@ fn Judge.hear(edit self, line: Str, script_steps: [Text]) -> Bool {
 // Runs the committed transactions one at a time, on a store with one value for each key.
 fn Judge.check_serial_order(self) {
   var values = Map<Text, Text>()
-  for number in @committed.keys().sorted() {
-    for access in @accesses.filter(it => it.number == number) {
+  for number in 0..=@last_number {
+    own = @accesses.filter(
+      it => it.number == number and @committed.has(number) and it.earlier_point is none
+    )
+    for access in own + @accesses.filter(it => it.earlier_point == number) {
       if access.is_write { values[access.key] = access.value }
       expect access.value == (values.get(access.key) else "nothing")
     }
@@ -221,6 +234,30 @@ fn random_script(edit rng: random.Rng, size: Int, has_scans: Bool) -> List<(Text
   steps
 }
 
+// Gives most of the reads a point. A wait can put off a `begin`, so this goes by the lowest number
+// that each transaction could get.
+fn with_points(
+  edit rng: random.Rng,
+  steps: [(Text, Text)],
+  last_number: Int,
+) -> List<(Text, Text)> {
+  var changed = List<(Text, Text)>(), begins = Map<Text, Int>(), lowest = Map<Text, Int>()
+  for (name, step) in steps {
+    if step == "begin" {
+      begins.increment(name)
+      lowest[name] = last_number + begins.size + begins[name] - 1
+    }
+
+    if step.starts_with("read") and rng.below(4) > 0 {
+      changed.push((name, "{step} at {max(lowest[name] - rng.below(5), 0)}"))
+    } else {
+      changed.push((name, step))
+    }
+  }
+
+  changed
+}
+
 fn script_text(steps: [(Text, Text)]) -> Text {
   steps.map(((name, step)) => "{name}: {step}\n").join("")
 }
@@ -248,9 +285,10 @@ fn Judge.run(edit self, steps: [(Text, Text)]) {
 test "five sessions at once keep every rule, across restarts" (seed: u64) with scenarios {
   scenarios.run(main.main, autostart: false, () => {
     var rng = random.new(seed), judge = Judge {}
-    has_scans = each(false, true)
+    (has_scans, has_points) = (each(false, true), each(false, true))
     for size in [20, 80, 40] {
-      judge.run(random_script(edit rng, size, has_scans))
+      steps = random_script(edit rng, size, has_scans)
+      judge.run(if has_points { with_points(edit rng, steps, judge.last_number) } else { steps })
       judge.check_serial_order()
       expect show_keys() == CommandResult { stdout: judge.chains() }
       expect run_command("show db").stdout == judge.chains(keys.filter(it => judge.is_listed(it)))
@@ -353,5 +391,28 @@ test "whatever fails, a random script with scans recovers exactly" (seed: u64) w
     var rng = random.new(seed)
     steps = random_script(edit rng, 36, has_scans: true)
     check_recovery(steps, random_script(edit rng, 20, has_scans: true))
+  })
+}
+
+test "whatever fails, reads at points recover exactly" with scenarios {
+  scenarios.run(main.main, autostart: false, () => {
+    // Each line is one batch.
+    steps = steps_of([
+      "a: begin; b: begin; c: begin; d: begin; b: write x lost; c: write y c",
+      // d reads below both unfinished writes, and then waits for b, which still writes and commits.
+      "d: read x at 1; d: read y at 0; d: read x at 2; d: read z at 4; b: write x b; b: commit",
+      // a is refused, and c commits above the mark that's been saved.
+      "a: write x lost; a: read x at 0; c: scan; c: commit; d: read y at 3; d: abort",
+    ])
+    check_recovery(steps, steps_of(["a: begin; a: write x a; a: read x at 0; a: scan; a: commit"]))
+  })
+}
+
+test "whatever fails, a random script with points recovers exactly" (seed: u64) with scenarios {
+  scenarios.run(main.main, autostart: false, () => {
+    var rng = random.new(seed)
+    first = random_script(edit rng, 36, has_scans: true)
+    next = random_script(edit rng, 20, has_scans: true)
+    check_recovery(with_points(edit rng, first, 0), with_points(edit rng, next, 0))
   })
 }

@@ -74,7 +74,8 @@ pub spec fn Chain.guards(self, past: PastRead, scanner: Number) -> Bool {
     version.writer == past.writer
       and version.value == past.value
       and version.is_committed
-      and (version.highest_reader >= past.reader or @highest_writer < past.reader <= scanner)
+      and (version.highest_reader >= past.reader
+        or past.point == past.reader and @highest_writer < past.reader <= scanner)
   }
 }
 

@@ -42,6 +42,9 @@ pub spec fn is_of_last_write(read: Read, writes: SpecMap<(Number, Text), Text?>)
 
 pub spec fn was_scanned(scans: [Scan], read: Read) -> Bool {
   opaque
+
+  claim if result { read.point == read.reader }
+
   any scan in scans { scan.counts_as(read) }
 }
 

@@ -263,6 +263,9 @@ pub fn Store.begin(edit self) -> Number {
 }
 
 pub fn Store.read(edit self, reader: Number, key: Str) -> ReadOutcome {
+  claim is_answer(result, @chains[key].latest_for(reader), reader)
+  claim identical(@history, after_read(old @history, reader, reader, key, result))
+
   @read_at(reader, key, reader)
 }
 

@@ -51,6 +51,7 @@ remembered like any other.
 |-|-|
 | `NAME: begin` | Starts a transaction in that session, with the next number |
 | `NAME: read KEY` | Reads, or waits if the version is another transaction's and unfinished. The session's later lines wait with it |
+| `NAME: read KEY at N` | Reads what the key holds after the transactions up to and including #N (see Reading at a point) |
 | `NAME: scan [prefix P] [from A \| after A] [before B] [limit N]` | Reads a range of keys (see Scans) |
 | `NAME: write KEY VALUE` | Writes the rest of the line |
 | `NAME: delete KEY` | Writes a version that holds nothing |
@@ -103,10 +104,51 @@ with 100,000 new keys took 6 s, and reopening it took 1 s. Scans jump over delet
 transaction's scan may have to visit, and save a mark for, each key that it covers and that a higher
 number has written. And one that waits many times goes over its keys again each time.
 
+## Reading at a point
+`read KEY at N` finds what the key holds after the transactions up to and including #N, which needn't
+have written it. The transaction's later steps still happen at its own number. This puts back a price
+that #2 overwrote:
+
+    ./tsorder run shop <<'END'
+    ann: begin
+    ann: write price 20
+    ann: commit
+    bob: begin
+    bob: write price 2000
+    bob: commit
+    cy: begin
+    cy: read price at 1
+    cy: write price 20
+    cy: commit
+    END
+
+prints
+
+    ann #1 begins
+    ann #1 writes price = "20"
+    ann #1 commits
+    bob #2 begins
+    bob #2 writes price = "2000"
+    bob #2 commits
+    cy #3 begins
+    cy #3 reads price at #1 = "20" from #1
+    cy #3 writes price = "20"
+    cy #3 commits
+
+N is digits alone, from 0 to the transaction's own number, where it finds what a plain read would. A
+higher one stops the script, even if that number has committed, since it comes later in history.
+
+Like any read, it waits if its version is another's and unfinished, and marks that version with the
+reader's own number. So a slow writer that would follow the version is refused, even one above N.
+
+On a chain of a million versions, a million such reads took 7 s. Replaying their marks added 3 s and
+100 MB to each later command.
+
 ## Files and size
 STORE/journal has every committed write, what each scan covered, and the reads that left a mark. Once
-it has a scan, builds from before there were scans take it for damaged. STORE/head has
-the last number given, and the size and checksum of the part of the journal that counts.
+it has a scan, builds from before there were scans take it for damaged, and the same goes for a read at an
+earlier point. STORE/head has the last number given, and the size and checksum of the part of the
+journal that counts.
 STORE/witness is written after the head, and says how far it went, so that an earlier head isn't taken
 for the latest. A batch of lines is saved first and printed afterward.
 
@@ -132,8 +174,11 @@ Of the store in memory, for any sequence of calls:
   the transaction's own last write, or else the value that such a run would have reached just before
   it, whatever commits later. Each key's committed versions hold what that run would have left.
   src/serial.stet defines the run.
-- A write is refused exactly when a higher number has really read the version it would follow, singly or
-  by a scan, or such a read was restored. A refusal leaves none of its transaction's writes.
+- A read at an earlier point gives the value that the run had reached after that number, whatever
+  commits later. At the reader's own number it's a plain read. Neither changes a value.
+- A write is refused exactly when a higher number has really read the version it would follow, plainly,
+  at a point or by a scan, or such a read was restored. A second write of a key replaces the first, and
+  isn't refused. A refusal leaves none of its transaction's writes.
 - A read waits exactly when its version is another's and unfinished, and only for a lower number.
 - A scan finds just the covered keys that have a value in that run, with its own changes on top, in
   order and up to its limit. It counts as a read of every key that it covers and of no other, so its
@@ -171,7 +216,9 @@ a crash or say what the files hold afterward.
   the last printed line or a later one. A script kills the built program during the same kinds of step.
 - That a scan saves enough to restore its marks, including on keys that it or a higher number has
   written. Random scripts with scans are judged as single reads, across restarts and the same faults.
-- Which keys a bare `show` lists, and that scans stay quick at full size.
+- That a point above the reader's number stops the script, and that reads at points are restored with
+  their marks. Random scripts with points are judged across restarts and the same faults.
+- Which keys a bare `show` lists, and that scans and reads at points stay quick at full size.
 - That one run has a store at a time, and that `show` is right during a run.
 - That a command keeps to one store if another takes its name, and that a run then stops.
 - That a run leaves a linked copy of its store alone, and that a new store overwrites no file.
@@ -180,4 +227,5 @@ a crash or say what the files hold afterward.
 
 ## What's checked at run time
 Every load compares the checksums, and replays the journal under the store's rules. Every read, scan,
-write, commit and abort checks that its transaction is open.
+write, commit and abort checks that its transaction is open, and a read that its point isn't above its
+number.

@@ -169,47 +169,46 @@ were left open, and 1,000 slow writers below a million versions. Committed slips
 again at every later command.
 
 ## What's proved
-Of the store in memory, for any sequence of calls:
-- Results are those of running the committed transactions one at a time, in number order. A read gives
-  the transaction's own last write, or else the value that such a run would have reached just before
-  it, whatever commits later. Each key's committed versions hold what that run would have left.
-  src/serial.stet defines the run.
-- A read at an earlier point gives the value that the run had reached after that number, whatever
-  commits later. At the reader's own number it's a plain read. Neither changes a value.
-- A write is refused exactly when a higher number has really read the version it would follow, plainly,
-  at a point or by a scan, or such a read was restored. A second write of a key replaces the first, and
-  isn't refused. A refusal leaves none of its transaction's writes.
+Of the store in memory, for any sequence of steps:
+- Results are those of the *serial run*: the committed transactions, run one at a time in number order
+  (src/serial.stet). Each key's committed versions hold what that run would have left.
+- A read gives its transaction's own last write, or else what the serial run held just before that
+  transaction. A read at an earlier point N gives what it held just after #N.
+- A scan finds just the keys in its range that a read would find a value for, in order and up to its
+  limit. `prefix`, `from`, `after` and `before` each keep exactly the keys that Scans says. A scan counts
+  as a read of every key that it covers, and of no other.
+- Those answers stay right whatever commits later, and reading changes no value.
+- A write is refused exactly when a higher number has read the version it would follow, whether plainly,
+  at a point or by a scan. A transaction's second write of a key replaces its first, and isn't refused.
 - A read waits exactly when its version is another's and unfinished, and only for a lower number.
-- A scan finds just the covered keys that have a value in that run, with its own changes on top, in
-  order and up to its limit. It counts as a read of every key that it covers and of no other, so its
-  answer holds whatever commits later.
 - A scan waits exactly when reading its keys singly would, for the same writer, and has then read nothing.
-- Each part of a range keeps exactly the keys that it should.
-- A commit keeps all of its transaction's writes, and an abort leaves none. No committed version is
-  ever changed or dropped.
+- A commit keeps all of its transaction's writes, and an abort or a refusal leaves none. No committed
+  version is ever changed or dropped.
 - No step ends another transaction, or changes its unfinished values.
 - Each transaction gets a higher number than any that the store has given or was started with.
 
-Of saving:
-- A commit lists all of its writes to be saved, and nothing else lists a write. A read is listed when it
-  raises the mark that a committed version holds, or is the first to find its key at #0. A scan lists
-  the range that it covered.
-- A run prints a batch only after everything on that list has been saved, with the last number given.
-  It prints nothing after a failed save.
-- A save adds exactly those changes to the journal and syncs it, then replaces the head with one whose
-  size covers them, and only then writes the witness.
+Of saving, for which the store keeps a list of unsaved changes:
+- A commit puts all of its writes on that list, and a scan the range that it covered. A read at a point
+  goes on it if it's a committed version's highest reader so far, or the first `read` to find its key at #0.
+- A run prints a batch only after it has saved everything on the list, and the last number given. It
+  prints nothing after a failed save.
+- A save adds exactly the listed changes to the journal and syncs it. It then replaces the head with one
+  that counts them, and only then writes the witness.
 - A save writes only through the folder and files that the run has open.
-- A head that's behind what was read from the witness is never accepted. Both commands restore only
-  from an accepted head, and a run's numbers go on from it.
-- `show` syncs the folder after it reads the head. A run saves its head and cuts its journal only once
-  the store has been restored.
+- Neither command accepts a head that's behind the witness, provided that the witness could be read.
+- The store that's restored for a run goes on from the head's last number. Until it has been restored,
+  the run doesn't save a head or cut the journal.
+- `show` syncs the folder after it reads the head.
 
 The proofs about saving are about which calls are made, with what, and in what order. They don't model
-a crash or say what the files hold afterward.
+a crash or say what the files hold afterward. So it's only tested that commits, reads and numbers carry
+over from one run to the next.
 
 ## What's only tested
 - Parsing, passing each line to the store, resuming sessions and the printed text. Random scripts of
   five sessions are judged against a serial run and the spec's rules, across restarts.
+- That plain reads are listed for saving, that a listed change stays on the list until it's saved, and
+  that an unfinished write is never saved.
 - That the files read back as the same chains, that printed commits and reads survive, and that numbers
   aren't reused. Simulations try kills, power cuts and disk failures at the file operations, under
   scripts that read, write, delete, wait, abort and are refused. The store has to come back as it was at

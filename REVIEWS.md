@@ -64,3 +64,75 @@ code has none of them.
   has the claim on what a read lists.
 - A run starts from an empty store in place of the restored one, so that its numbers start again.
   README.md called it proved that a run's numbers go on from the head.
+
+## 2027-01-07, of d8c0c16
+The code is as it was at the first review, whose bug is still there. This one found two more: one of
+speed, and a wrong answer for very rare keys. No panic or lost commit, beyond the gaps listed for the owner.
+
+### Bug 1: scans that each wait once take minutes over deleted keys
+A queue is scanned, filled and emptied. Then 2,000 workers ask for a job while the producer is adding one.
+
+    {
+      printf 'p: begin\np: scan prefix job\n'
+      seq -f 'p: write job%06g x' 100000
+      printf 'p: commit\np: begin\n'
+      seq -f 'p: delete job%06g' 100000
+      printf 'p: commit\np: begin\np: write job100001 x\n'
+      for i in $(seq 2000); do
+        printf 'w%s: begin\nw%s: scan prefix job limit 1\nw%s: commit\n' $i $i $i
+      done
+      echo 'p: commit'
+    } > queue.txt
+    tsorder run db queue.txt > /dev/null
+
+**Right:** under a second. It takes 0.4 s without the scan on line 2, which finds nothing, and the rest of
+the output is the same. It takes 0.6 s if the producer commits before the workers begin. README.md says
+"Scans jump over deleted keys", except for a slow transaction's scan and one that waits many times. But
+each worker has the newest number when it scans, and waits just once. Unlike in the first review's bug,
+no old transaction scans.
+
+**Seen:** 148 s, and 73 s with 1,000 workers. The answers are right.
+
+### Bug 2: `tsorder show STORE KEY` shows another key if KEY has certain characters
+They are the 128 private-use characters from U+10FE80 to U+10FEFF, so few users will meet it.
+
+    key=$(printf 'k\xf4\x8f\xbb\xbf')
+    printf 'a: begin\na: write %s 1\na: commit\n' "$key" | tsorder run db
+    tsorder show db "$key"
+
+**Right:** that key's chain, with `#1 "1"`. The key is a single word of UTF-8, and both a bare
+`tsorder show db` and a script's `show KEY` print its commit.
+
+**Seen:** a different key, with four characters in place of U+10FEFF, and only `#0 nothing`. There's no
+warning, so the key seems never to have been written.
+
+### For the owner to decide
+These are in addition to the first review's eight. README.md names the gaps in 1 and 2, but not 3 or 4.
+1. A backup was copied over a store (`cp backup/* db/`) while a run was held at each write, sync and rename
+   of its start and its save. At 11 of those 18 points, the store was left damaged. At 5 of the 11, the run
+   still printed its commit and exited with 0. Removing the folder and copying a new one did no harm.
+2. Of 100 backups made by `cp db/* backup/` during a busy run on a 20 MB store, 64 wouldn't open ("its
+   head is older than its last save"). Nothing says so until the backup is needed.
+3. All that one line, or the end of the script, sets free is held in memory until it's printed. 100 scans
+   of 100,000 keys took 88 MB, but 1.9 GB if their session had first waited. 10,000 sessions that each
+   read and wrote one key, and were left open, took 8.3 GB for a script of 465 KB. Should there be a bound?
+4. Whoever chooses the keys can make scans slow. One scan of 50,000 keys that were picked so that their
+   xxh64 hashes rise in key order took 40 s, against 0.2 s for ordinary ones. Picking 150,000 took 70 s.
+   Can keys come from someone who isn't trusted?
+
+### What else was tried
+- 3,008 runs of the built program, each with a kill, EIO, ENOSPC or EINTR at one of its file system calls,
+  on a new store, an old one, one with a torn journal and one made of hard links. Every store reopened with
+  all of the commit or none, kept what was printed and gave a fresh number. The next run left no stray file.
+- Builds from before witnesses (40652ae), scans (67b7002) and reads at points (fdb4904). 1,500 of their
+  stores were carried on by this build, with random scripts. Output, exit codes and chains all matched.
+- 100,000 `show` commands during busy runs and 7,400 restarts. None failed.
+- SIGINT, SIGTERM, SIGHUP, SIGQUIT, a stop and a resume, Ctrl-D, a terminal that hangs up, non-blocking
+  pipes, a limit on file size, and input or output that stalls for 400 s.
+- Files touched, or replaced by identical copies, during a run. The run carried on rightly or stopped with 3.
+- Every character that a key can have, except NUL, as an argument of `show`. Keys and stores named like
+  options or commands, and scripts reached through a link, a pipe or the store's own folder.
+- A million transactions that each scanned and wrote, which took 10 s.
+
+Not tried: a real power cut, though a trace of a run shows each sync in the right order. As the issue
+asked, what README.md calls proved wasn't checked again.
